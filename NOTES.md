@@ -1,0 +1,22 @@
+# Notes
+
+## Open questions
+- **How does a container get its first holder?** The spec doesn't say. Here any signed-in crew may
+  register a container that the server doesn't know, and becomes its holder.
+- **Is the receiver's scan also its confirmation?** Here it isn't. The receiver confirms in a
+  request of its own, once both scans are in, so no crew becomes answerable without asking to.
+- **Should a seal be compared with the previous handover's?** Here it isn't, since containers are
+  unpacked and sealed again. Only the two scans of one handover are compared.
+- **What if a holder can't hand over,** because its crew no longer exists? Nobody can override
+  custody. The operator has to give that crew's name a token again.
+
+## Rules that must always hold
+1. Every registered container has exactly one holder, at every moment.
+2. A container stays mine until the receiver I named has confirmed, and we have both scanned that
+   container and the same seal.
+3. If our seal numbers differ, custody stays where it was, and both numbers are on record.
+4. Only the holder can start a handover, and a container has one open handover at most.
+5. If I send a request again, I get the original reply and nothing happens twice, however long ago
+   it was and whoever holds the container now.
+6. How a handover ended is never rewritten.
+7. What the server has told me stays true through a crash or a power failure.
