@@ -1,0 +1,51 @@
+// custody --listen HOST:PORT
+//
+// Keeps track of which crew is answerable for each sealed cargo container. TOKENS lists the
+// scanners' tokens, and DATA names the folder for the records. README.md has the protocol.
+import cli
+import net
+import settings
+import system
+import tasks
+import server/config
+import server/listener
+import server/saved_state
+import server/saved_state_disk
+import ./names { Crew }
+import ./state { database }
+import ./talk
+
+data Options is cli.Cli {
+  listen: net.Address,  // where scanners connect
+}
+
+fn crews_in(tokens: config.Tokens) -> List<Crew> {
+  tokens.names().map(name => {
+    Crew.of(name)
+      else fail settings.invalid("TOKENS", "a crew's name is 1 to 64 of a-z, 0-9, - and _")
+  })
+}
+
+fn serve(address: net.Address, tokens: config.Tokens) {
+  has_listened = listener.serve(
+    address.host,
+    address.port,
+    talk.options,
+    port => Console.line("listening on {address.line_with_port(port)}"),
+    connection => talk.handle_connection(edit connection, tokens),
+    talk.send_goodbye,
+  )
+  if not has_listened { tasks.quit(1) }
+}
+
+// The exit code is 2 for a bad setting, 3 if the data is in use, 4 if it's damaged, and 1 for any
+// other failure.
+fn main() {
+  system.private_file_modes()  // so that this machine's other users can't read what it saves
+  options = cli.read<Options>("custody")
+  tokens = config.tokens_from_env("TOKENS")
+  _ = crews_in(tokens)
+  with saved_state.Store = saved_state_disk.open(database) {
+    database.upkeep().run(() => serve(options.listen, tokens))
+  }
+}

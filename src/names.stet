@@ -1,0 +1,16 @@
+// The names and numbers that scanners send. Each one's form is part of its type, so it's checked
+// once, where it's read from a request or from the disk.
+
+// Whoever can be answerable for a container, such as a warehouse or a ramp crew.
+pub type Crew = Text where is_crew(it)
+
+// It has no lower case and no punctuation, since a second spelling could get a second holder.
+pub type ContainerNumber = Text where is_container_number(it)
+
+fn is_crew(text: Str) -> Bool {
+  1 <= text.size <= 64 and text.bytes.all(c => c is 'a'..='z' | '0'..='9' | '-' | '_')
+}
+
+fn is_container_number(text: Str) -> Bool {
+  1 <= text.size <= 32 and text.bytes.all(c => c is 'A'..='Z' | '0'..='9')
+}

@@ -1,0 +1,18 @@
+// The stored data. Its tables only grow, so they're kept on disk.
+import server/saved_state
+import server/store
+import ./names { ContainerNumber, Crew }
+
+pub data Container { holder: Crew }
+
+pub type State {
+  pub containers: store.Table<ContainerNumber, Container, store.OnDisk> = store.Table(),
+}
+
+pub State is store.Tables
+
+pub const database = saved_state.Database<State>.new()
+
+pub State is saved_state.Stored {
+  fn rules(_before: State, _after: State, edit _tx: saved_state.Tx) {}
+}

@@ -1,0 +1,98 @@
+// Handles one scanner's connection. A write gets its reply only once it's safely on disk, and a
+// read sees only what's on disk.
+import error
+import net
+import server/auth_throttle
+import server/config
+import server/listener
+import server/rules
+import server/store
+import ./commands
+import ./names { Crew }
+import ./protocol { Command, Query }
+import ./queries
+import ./state { database }
+
+const max_line_size = 1_024
+const sign_in_timeout = 10s
+
+pub const options: listener.Options = listener.Options {
+  idle_timeout: 5m,
+  request_read_timeout: 30s,
+  shutdown_timeout: 4s,
+  evict_when_full: :any_idle,  // Scanners vanish without closing, and reconnect by themselves.
+}
+
+pub fn handle_connection(edit connection: listener.Connection, tokens: config.Tokens) {
+  crew = sign_in(edit connection, tokens) else return
+  loop {
+    line = next_line(edit connection)
+    request = protocol.parse(line) catch e {
+      connection.send("ERR {e.name}\n")
+
+      // The client may be speaking another protocol, so its later lines mustn't run as commands.
+      if e is :unknown_command { return }
+      continue
+    }
+
+    reply: Text = match request {
+      :sign_in(_) => "ERR already_signed_in"
+      :query(query) => answer_query(query) catch e { report_failure(e) }
+      :command(command) => run_command(crew, command) catch e { report_failure(e) }
+    }
+
+    connection.send("{reply}\n")
+  }
+}
+
+fn next_line(edit connection: listener.Connection) -> List<u8> {
+  connection.mark_idle()  // A shutdown doesn't wait for a connection that is between requests.
+  connection.read_line(max_line_size)
+}
+
+// Reads the first line, and replies to it. Returns none unless it has a crew's token.
+fn sign_in(edit connection: listener.Connection, tokens: config.Tokens) -> Crew? {
+  connection.idle_timeout = sign_in_timeout
+  line = next_line(edit connection)
+  request = protocol.parse(line) catch _ { return turn_away(edit connection, "not_signed_in") }
+  :sign_in(token) = request else return turn_away(edit connection, "not_signed_in")
+  match auth_throttle.verify_token_text(connection.socket, token, tokens) {
+    :invalid => turn_away(edit connection, "bad_token")
+    :try_later => turn_away(edit connection, "try_again")
+    :valid(name) => {
+      crew = Crew.of(name) else panic("main has checked the crews' names")
+      connection.idle_timeout = options.idle_timeout
+      connection.send("OK {crew}\n")
+      crew
+    }
+  }
+}
+
+fn turn_away(edit connection: listener.Connection, reason: Str) -> Crew? {
+  connection.send("ERR {reason}\n")
+  none
+}
+
+fn answer_query(query: Query) -> Text {
+  store.read_state(database.state(), state => queries.answer(state, query))
+}
+
+fn run_command(crew: Crew, command: Command) -> Text {
+  database.change(rules.no_caller(), (state, _) => {
+    commands.run(edit state, crew, command) catch refusal { refusal.reply() }
+  })
+}
+
+// A write that fails may still have been saved.
+fn report_failure(failure: error.Error) -> Text {
+  Log.line("the store failed: {failure}")
+  "ERR try_again"
+}
+
+pub fn send_goodbye(socket: net.Conn, reason: listener.EndReason) {
+  match reason {
+    :full => _ = Net.write(socket, "ERR try_again\n")
+    :too_long => _ = Net.write(socket, "ERR too_long\n")
+    :draining | :idle | :stopped(_) | :closed | :aborted => {}
+  }
+}
