@@ -1,5 +1,8 @@
 // These tests run the real main on a simulated network, disk and clock.
-import server/scenarios { checkpoint, close, power_loss, send_sigterm, start, wait, write_bytes }
+import tasks
+import server/scenarios {
+  checkpoint, close, power_loss, send_sigterm, set_disk_fault, start, wait, write_bytes,
+}
 import ./scanners { ask, send, token }
 
 with scenarios
@@ -74,10 +77,67 @@ test "the server won't start with a crew's name that the protocol can't carry" {
 test "the crew that registers a container holds it, even after a power failure" {
   with_server(() => {
     expect ask("ramp", "HOLDER AKE1") == "ERR unknown_container"
-    expect ask("warehouse", "REGISTER AKE1") == "OK"
+    expect ask("warehouse", "REGISTER w1 AKE1") == "OK"
     power_loss()
     start([])
-    expect ask("ramp", "REGISTER AKE1") == "ERR already_registered"
+    expect ask("ramp", "REGISTER r1 AKE1") == "ERR already_registered"
     expect ask("ramp", "HOLDER AKE1") == "OK warehouse"
+  })
+}
+
+test "when crews register a container at once, only one gets it" {
+  with_server(() => {
+    crews = ["warehouse", "ramp", "airline"]
+    replies = simulate(only: [], () => tasks.map(crews, crew => ask(crew, "REGISTER 1 AKE1", crew)))
+    expect replies.sorted() == ["ERR already_registered", "ERR already_registered", "OK"]
+    winner = replies.find("OK") else panic("nobody got it")
+    expect ask("ramp", "HOLDER AKE1") == "OK {crews[winner]}"
+  })
+}
+
+// ## Repeats
+
+test "an ID belongs to one crew and one request" {
+  with_server(() => {
+    expect ask("ramp", "REGISTER 1 AKE1") == "OK"
+    expect ask("ramp-spare", "REGISTER 1 AKE1") == "OK"
+    expect ask("ramp", "REGISTER 1 AKE2") == "ERR id_reused"
+    expect ask("ramp", "HOLDER AKE2") == "ERR unknown_container"
+    expect ask("ramp", "REGISTER 2 AKE1") == "ERR already_registered"
+    expect ask("warehouse", "REGISTER 1 AKE2") == "OK"
+  })
+}
+
+test "a repeat that races its original gets the same reply" {
+  with_server(() => {
+    replies = simulate(only: [], () => {
+      tasks.map(["old", "new"], connection => ask("ramp", "REGISTER 1 AKE1", connection))
+    })
+
+    expect replies == ["OK", "OK"]
+  })
+}
+
+test "a line that's cut off by a dropped connection isn't run" {
+  with_server(() => {
+    expect send("a", "AUTH {token("ramp")}") == "OK ramp"
+    expect write_bytes("a", "REGISTER 1 AKE1", 1s).bytes() == ""
+    close("a")
+    expect ask("ramp", "REGISTER 1 AKE12") == "OK"
+    expect ask("ramp", "HOLDER AKE1") == "ERR unknown_container"
+  })
+}
+
+test "while the disk is full, repeats and reads are answered, and a new write can be retried" {
+  with_server(() => {
+    expect ask("ramp", "REGISTER 1 AKE1") == "OK"
+    set_disk_fault(:full)
+    expect ask("ramp", "REGISTER 2 AKE2") == "ERR try_again"
+    expect ask("ramp", "REGISTER 1 AKE1") == "OK"
+    expect ask("ramp", "HOLDER AKE2") == "ERR unknown_container"
+
+    set_disk_fault(:ok)
+    wait(1m)
+    expect ask("ramp", "REGISTER 2 AKE2") == "OK"
   })
 }

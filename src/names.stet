@@ -7,6 +7,9 @@ pub type Crew = Text where is_crew(it)
 // It has no lower case and no punctuation, since a second spelling could get a second holder.
 pub type ContainerNumber = Text where is_container_number(it)
 
+// A scanner chooses one for each write, and sends the same one if it sends that write again.
+pub type RequestId = Text where is_word(it)
+
 fn is_crew(text: Str) -> Bool {
   1 <= text.size <= 64 and text.bytes.all(c => c is 'a'..='z' | '0'..='9' | '-' | '_')
 }
@@ -14,3 +17,5 @@ fn is_crew(text: Str) -> Bool {
 fn is_container_number(text: Str) -> Bool {
   1 <= text.size <= 32 and text.bytes.all(c => c is 'A'..='Z' | '0'..='9')
 }
+
+fn is_word(text: Str) -> Bool { 1 <= text.size <= 64 and text.bytes.all(c => c is '!'..='~') }

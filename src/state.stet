@@ -1,12 +1,17 @@
 // The stored data. Its tables only grow, so they're kept on disk.
 import server/saved_state
 import server/store
-import ./names { ContainerNumber, Crew }
+import ./names { ContainerNumber, Crew, RequestId }
+import ./protocol { Command }
 
 pub data Container { holder: Crew }
 
+// What a write asked for, and the reply that it got, word for word.
+pub data Receipt { command: Command, reply: Text }
+
 pub type State {
   pub containers: store.Table<ContainerNumber, Container, store.OnDisk> = store.Table(),
+  pub receipts: store.Table<(Crew, RequestId), Receipt, store.OnDisk> = store.Table(),
 }
 
 pub State is store.Tables

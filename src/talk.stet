@@ -7,10 +7,10 @@ import server/config
 import server/listener
 import server/rules
 import server/store
-import ./commands
-import ./names { Crew }
+import ./names { Crew, RequestId }
 import ./protocol { Command, Query }
 import ./queries
+import ./receipts
 import ./state { database }
 
 const max_line_size = 1_024
@@ -38,7 +38,7 @@ pub fn handle_connection(edit connection: listener.Connection, tokens: config.To
     reply: Text = match request {
       :sign_in(_) => "ERR already_signed_in"
       :query(query) => answer_query(query) catch e { report_failure(e) }
-      :command(command) => run_command(crew, command) catch e { report_failure(e) }
+      :write(id, command) => write(crew, id, command) catch e { report_failure(e) }
     }
 
     connection.send("{reply}\n")
@@ -77,13 +77,19 @@ fn answer_query(query: Query) -> Text {
   store.read_state(database.state(), state => queries.answer(state, query))
 }
 
-fn run_command(crew: Crew, command: Command) -> Text {
-  database.change(rules.no_caller(), (state, _) => {
-    commands.run(edit state, crew, command) catch refusal { refusal.reply() }
+fn write(crew: Crew, id: RequestId, command: Command) -> Text {
+  // A repeat needs no change to the store, so it's answered even while nothing can be saved.
+  earlier = store.read_state(database.state(), state => {
+    receipts.reply_to_repeat(state, crew, id, command)
   })
+
+  if earlier is some(reply) { return reply }
+
+  // The original may still be on its way to the disk, so run_once looks again.
+  database.change(rules.no_caller(), (state, _) => receipts.run_once(edit state, crew, id, command))
 }
 
-// A write that fails may still have been saved.
+// A write that fails may still have been saved. The scanner finds out by sending it again.
 fn report_failure(failure: error.Error) -> Text {
   Log.line("the store failed: {failure}")
   "ERR try_again"
