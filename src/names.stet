@@ -7,6 +7,9 @@ pub type Crew = Text where is_crew(it)
 // It has no lower case and no punctuation, since a second spelling could get a second holder.
 pub type ContainerNumber = Text where is_container_number(it)
 
+// Seals are compared exactly as they were scanned.
+pub type SealNumber = Text where is_word(it)
+
 // A scanner chooses one for each write, and sends the same one if it sends that write again.
 pub type RequestId = Text where is_word(it)
 

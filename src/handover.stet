@@ -1,0 +1,85 @@
+// One handover of one container, from its opening to its ending. Other modules can't write its
+// fields, so they can only move it along by `take_step`.
+must not panic
+
+import server/store
+import ./names { ContainerNumber, Crew, SealNumber }
+import ./refusal { Refusal }
+
+// The two numbers that a crew read from the container in front of it.
+pub data Scan { container: ContainerNumber, seal: SealNumber }
+
+pub type Step = scan(Scan) | confirm | cancel
+
+// Custody moves only with the first of these.
+pub type Outcome =
+  | transferred
+  | seal_mismatch       // The two sides scanned different seals.
+  | container_mismatch  // One side scanned a container that the handover isn't for.
+  | canceled            // The sender called it off.
+  | declined            // The receiver called it off.
+
+pub data Ending { outcome: Outcome, at: Moment }
+
+pub type Handover {
+  pub readonly container: ContainerNumber,
+  pub readonly sender: Crew,
+  pub readonly receiver: Crew,
+  pub readonly opened_at: Moment,
+  pub readonly sender_scan: Scan? = none,
+  pub readonly receiver_scan: Scan? = none,
+  pub readonly ending: Ending? = none,
+}
+
+pub Handover is store.Row
+
+pub fn open(container: ContainerNumber, sender: Crew, receiver: Crew, now: Moment) -> Handover {
+  if sender == receiver { fail Refusal.own_crew }
+  Handover { container, sender, receiver, opened_at: now }
+}
+
+pub fn Handover.is_open(self) -> Bool { @ending is none }
+
+pub fn Handover.outcome(self) -> Outcome? { @ending?.outcome }
+
+// The word that tells a scanner where the handover stands.
+pub fn Handover.status(self) -> Str {
+  if @outcome() is some(outcome) { return outcome.name }
+  if @has_both_scans() { "awaiting_confirmation" } else { "awaiting_scans" }
+}
+
+fn Handover.has_both_scans(self) -> Bool { @sender_scan is not none and @receiver_scan is not none }
+
+pub fn Handover.take_step(edit self, crew: Crew, step: Step, now: Moment) {
+  if crew != @sender and crew != @receiver { fail Refusal.not_party }
+  if @outcome() is some(outcome) { fail Refusal.ended(outcome) }
+
+  match step {
+    :scan(scan) => @record_scan(crew, scan, now)
+    :confirm => @confirm(crew, now)
+    :cancel => @end(if crew == @sender { :canceled } else { :declined }, now)
+  }
+}
+
+// A side's first scan stands. A disagreement ends the handover at once, so that nobody can scan
+// again until the numbers match and leave no trace.
+fn Handover.record_scan(edit self, crew: Crew, scan: Scan, now: Moment) {
+  edit own_scan = if crew == @sender { @sender_scan } else { @receiver_scan }
+  if own_scan is not none { fail Refusal.already_scanned }
+  own_scan = scan
+
+  if scan.container != @container {
+    @ending = Ending { outcome: :container_mismatch, at: now }
+  } else if @sender_scan is some(sent) and @receiver_scan is some(got) and sent.seal != got.seal {
+    @ending = Ending { outcome: :seal_mismatch, at: now }
+  }
+}
+
+// Scans that disagreed would have ended the handover, so it's enough that both are in.
+fn Handover.confirm(edit self, crew: Crew, now: Moment) {
+  if crew != @receiver { fail Refusal.not_receiver }
+  if not @has_both_scans() { fail Refusal.scans_missing }
+  @end(:transferred, now)
+}
+
+fn Handover.end(edit self, outcome: Outcome, at: Moment) { @ending = Ending { outcome, at } }
