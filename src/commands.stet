@@ -1,20 +1,63 @@
 // The requests that write. Nothing here waits, and a refused command changes nothing.
-import ./names { ContainerNumber, Crew }
+import ./handover { Handover, Step }
+import ./names { ContainerNumber, Crew, HandoverId }
 import ./protocol { Command }
 import ./refusal { Refusal }
 import ./state { Container, State }
 
+// What the operator chose when starting the server.
+pub data Policy { crews: List<Crew> }
+
 // Returns the reply.
-pub fn run(edit state: State, crew: Crew, command: Command) -> Text {
+pub fn run(edit state: State, policy: Policy, crew: Crew, command: Command, now: Moment) -> Text {
   match command {
     :register(container) => {
       register(edit state, crew, container)
       "OK"
     }
+    :open(container, receiver) => "OK {open(edit state, policy, crew, container, receiver, now)}"
+    :step(id, step) => "OK {take_step(edit state, crew, id, step, now).status()}"
   }
 }
 
 fn register(edit state: State, crew: Crew, number: ContainerNumber) {
   if state.containers.has(number) { fail Refusal.already_registered }
   state.containers.insert(number, Container { holder: crew })
+}
+
+fn open(
+  edit state: State,
+  policy: Policy,
+  crew: Crew,
+  number: ContainerNumber,
+  receiver: Crew,
+  now: Moment,
+) -> HandoverId {
+  container = state.containers.get(number) else fail Refusal.unknown_container
+  if crew != container.holder { fail Refusal.not_holder }
+  if container.open_handover is some(pending) { fail Refusal.already_open(pending) }
+  if not policy.crews.has(receiver) { fail Refusal.unknown_crew }
+  opened = handover.open(number, crew, receiver, now)
+
+  state.handover_count += 1
+  id = HandoverId(state.handover_count)
+  state.handovers.insert(id, opened)
+  state.containers.put(number, Container { ..container, open_handover: id })
+  id
+}
+
+fn take_step(edit state: State, crew: Crew, id: HandoverId, step: Step, now: Moment) -> Handover {
+  var current = state.handovers.get(id) else fail Refusal.unknown_handover
+  current.take_step(crew, step, now)
+  save(edit state, id, current)
+  current
+}
+
+// Saves a handover that was open. If it has ended, this is where custody moves or stays.
+fn save(edit state: State, id: HandoverId, changed: Handover) {
+  state.handovers.put(id, changed)
+  if changed.outcome() is some(outcome) {
+    holder = if outcome is :transferred { changed.receiver } else { changed.sender }
+    state.containers.put(changed.container, Container { holder })
+  }
 }

@@ -11,6 +11,7 @@ import server/config
 import server/listener
 import server/saved_state
 import server/saved_state_disk
+import ./commands { Policy }
 import ./names { Crew }
 import ./state { database }
 import ./talk
@@ -26,13 +27,13 @@ fn crews_in(tokens: config.Tokens) -> List<Crew> {
   })
 }
 
-fn serve(address: net.Address, tokens: config.Tokens) {
+fn serve(address: net.Address, tokens: config.Tokens, policy: Policy) {
   has_listened = listener.serve(
     address.host,
     address.port,
     talk.options,
     port => Console.line("listening on {address.line_with_port(port)}"),
-    connection => talk.handle_connection(edit connection, tokens),
+    connection => talk.handle_connection(edit connection, tokens, policy),
     talk.send_goodbye,
   )
   if not has_listened { tasks.quit(1) }
@@ -44,8 +45,8 @@ fn main() {
   system.private_file_modes()  // so that this machine's other users can't read what it saves
   options = cli.read<Options>("custody")
   tokens = config.tokens_from_env("TOKENS")
-  _ = crews_in(tokens)
+  policy = Policy { crews: crews_in(tokens) }
   with saved_state.Store = saved_state_disk.open(database) {
-    database.upkeep().run(() => serve(options.listen, tokens))
+    database.upkeep().run(() => serve(options.listen, tokens, policy))
   }
 }

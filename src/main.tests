@@ -11,6 +11,18 @@ fn with_server(scenario: fn()) {
   scenarios.run(main, settings: ["--listen", "127.0.0.1:8090", scanners.tokens_setting()], scenario)
 }
 
+// The warehouse holds AKE1, and has opened handover 1 to the ramp crew.
+fn open_handover() {
+  expect ask("warehouse", "REGISTER register AKE1") == "OK"
+  expect ask("warehouse", "OPEN open AKE1 ramp") == "OK 1"
+}
+
+fn open_and_scan() {
+  open_handover()
+  expect ask("warehouse", "SCAN scan 1 AKE1 S1") == "OK awaiting_scans"
+  expect ask("ramp", "SCAN scan 1 AKE1 S1") == "OK awaiting_confirmation"
+}
+
 // ## Sessions
 
 test "a token signs a scanner in as its crew, once" {
@@ -81,7 +93,7 @@ test "the crew that registers a container holds it, even after a power failure" 
     power_loss()
     start([])
     expect ask("ramp", "REGISTER r1 AKE1") == "ERR already_registered"
-    expect ask("ramp", "HOLDER AKE1") == "OK warehouse"
+    expect ask("ramp", "HOLDER AKE1") == "OK warehouse -"
   })
 }
 
@@ -91,11 +103,103 @@ test "when crews register a container at once, only one gets it" {
     replies = simulate(only: [], () => tasks.map(crews, crew => ask(crew, "REGISTER 1 AKE1", crew)))
     expect replies.sorted() == ["ERR already_registered", "ERR already_registered", "OK"]
     winner = replies.find("OK") else panic("nobody got it")
-    expect ask("ramp", "HOLDER AKE1") == "OK {crews[winner]}"
+    expect ask("ramp", "HOLDER AKE1") == "OK {crews[winner]} -"
+  })
+}
+
+test "the sender holds the container until the receiver confirms" {
+  with_server(() => {
+    open_and_scan()
+    expect ask("airline", "HOLDER AKE1") == "OK warehouse 1"
+    expect ask("ramp", "OPEN early AKE1 airline") == "ERR not_holder"
+    expect ask("ramp", "CONFIRM confirm 1") == "OK transferred"
+    expect ask("airline", "HOLDER AKE1") == "OK ramp -"
+    expect ask("warehouse", "OPEN late AKE1 airline") == "ERR not_holder"
+  })
+}
+
+test "a different seal leaves custody where it was, and the holder can start again" {
+  with_server(() => {
+    open_handover()
+    expect ask("warehouse", "SCAN scan 1 AKE1 S1") == "OK awaiting_scans"
+    expect ask("ramp", "SCAN scan 1 AKE1 S2") == "OK seal_mismatch"
+    expect ask("ramp", "CONFIRM confirm 1") == "ERR ended seal_mismatch"
+    expect ask("ramp", "HOLDER AKE1") == "OK warehouse -"
+    expect ask("warehouse", "OPEN again AKE1 ramp") == "OK 2"
+  })
+}
+
+test "a refused write is told why" {
+  with_server(() => {
+    open_handover()
+    expect ask("warehouse", "REGISTER 1 AKE2") == "OK"
+    for (request, reason) in [
+      ("OPEN 2 AKE1 airline", "already_open 1"),
+      ("OPEN 3 AKE2 nobody", "unknown_crew"),
+      ("OPEN 4 AKE2 warehouse", "own_crew"),
+      ("OPEN 5 AKE3 ramp", "unknown_container"),
+      ("CANCEL 6 2", "unknown_handover"),
+    ] {
+      expect ask("warehouse", request) == "ERR {reason}"
+    }
+  })
+}
+
+test "when two scanners open a handover of one container at once, only one succeeds" {
+  with_server(() => {
+    expect ask("warehouse", "REGISTER register AKE1") == "OK"
+    replies = simulate(only: [], () => {
+      tasks.map(["ramp", "airline"], to => ask("warehouse", "OPEN {to} AKE1 {to}", to))
+    })
+
+    expect replies.sorted() == ["ERR already_open 1", "OK 1"]
+  })
+}
+
+test "when one side confirms as the other cancels, both are told the same ending" {
+  with_server(() => {
+    open_and_scan()
+    replies = simulate(
+      only: [],
+      () => tasks.all(
+        () => ask("ramp", "CONFIRM end 1", "receiver"),
+        () => ask("warehouse", "CANCEL end 1", "sender"),
+      ),
+    )
+    holder = ask("airline", "HOLDER AKE1")
+    expect (replies == ("OK transferred", "ERR ended transferred") and holder == "OK ramp -")
+      or (replies == ("ERR ended canceled", "OK canceled") and holder == "OK warehouse -")
   })
 }
 
 // ## Repeats
+
+test "repeats get their original replies after the container has changed hands and come back" {
+  with_server(() => {
+    conversation = [
+      ("warehouse", "REGISTER w1 AKE1", "OK"),
+      ("ramp", "OPEN r1 AKE1 airline", "ERR not_holder"),
+      ("warehouse", "OPEN w2 AKE1 ramp", "OK 1"),
+      ("ramp", "SCAN r2 1 AKE1 S1", "OK awaiting_scans"),
+      ("ramp", "CONFIRM r3 1", "ERR scans_missing"),
+      ("warehouse", "SCAN w3 1 AKE1 S1", "OK awaiting_confirmation"),
+      ("ramp", "CONFIRM r4 1", "OK transferred"),
+      ("ramp", "OPEN r5 AKE1 warehouse", "OK 2"),
+      ("ramp", "SCAN r6 2 AKE1 S1", "OK awaiting_scans"),
+      ("warehouse", "SCAN w4 2 AKE1 S1", "OK awaiting_confirmation"),
+      ("warehouse", "CONFIRM w5 2", "OK transferred"),
+    ]
+    for (crew, request, reply) in conversation { expect ask(crew, request) == reply }
+
+    power_loss()
+    scenarios.move_clock(scenarios.day * 400)
+    start([])
+    for (crew, request, reply) in conversation {
+      expect ask(crew, request) == reply
+      expect ask(crew, "HOLDER AKE1") == "OK warehouse -"
+    }
+  })
+}
 
 test "an ID belongs to one crew and one request" {
   with_server(() => {

@@ -13,6 +13,9 @@ pub type SealNumber = Text where is_word(it)
 // A scanner chooses one for each write, and sends the same one if it sends that write again.
 pub type RequestId = Text where is_word(it)
 
+// The server numbers handovers from 1, in the order that they're opened.
+pub type HandoverId = distinct Int
+
 fn is_crew(text: Str) -> Bool {
   1 <= text.size <= 64 and text.bytes.all(c => c is 'a'..='z' | '0'..='9' | '-' | '_')
 }

@@ -1,9 +1,14 @@
 // Parses a line into a request. README.md lists them.
-import ./names { ContainerNumber, RequestId }
+import ./handover { Scan, Step }
+import ./names { ContainerNumber, Crew, HandoverId, RequestId, SealNumber }
 
 pub type Request = sign_in(token: Text) | query(Query) | write(id: RequestId, command: Command)
 pub type Query = holder(ContainerNumber)
-pub type Command = register(ContainerNumber)
+
+pub type Command =
+  | register(ContainerNumber)
+  | open(container: ContainerNumber, receiver: Crew)
+  | step(handover: HandoverId, step: Step)
 
 pub type ParseError = unknown_command | bad_arguments
 
@@ -11,14 +16,32 @@ pub fn parse(line: [u8]) -> Request {
   match line.utf8_lossy().words().list()[..] {
     ["AUTH", token] => :sign_in(token)
     ["REGISTER", id, container] => :write(parse_id(id), :register(parse_container(container)))
+    ["OPEN", id, container, receiver] =>
+      :write(parse_id(id), :open(parse_container(container), parse_crew(receiver)))
+    ["SCAN", id, number, container, seal] => {
+      scan = Scan { container: parse_container(container), seal: parse_seal(seal) }
+      :write(parse_id(id), :step(parse_handover(number), :scan(scan)))
+    }
+    ["CONFIRM", id, number] => :write(parse_id(id), :step(parse_handover(number), :confirm))
+    ["CANCEL", id, number] => :write(parse_id(id), :step(parse_handover(number), :cancel))
     ["HOLDER", container] => :query(:holder(parse_container(container)))
-    ["AUTH" | "REGISTER" | "HOLDER", ..] => fail ParseError.bad_arguments
+    [word, ..] if is_command(word) => fail ParseError.bad_arguments
     else => fail ParseError.unknown_command
   }
 }
 
+fn is_command(word: Str) -> Bool {
+  word is "AUTH" | "REGISTER" | "OPEN" | "SCAN" | "CONFIRM" | "CANCEL" | "HOLDER"
+}
+
 fn parse_id(word: Str) -> RequestId { RequestId.of(word) else fail ParseError.bad_arguments }
+fn parse_crew(word: Str) -> Crew { Crew.of(word) else fail ParseError.bad_arguments }
+fn parse_seal(word: Str) -> SealNumber { SealNumber.of(word) else fail ParseError.bad_arguments }
 
 fn parse_container(word: Str) -> ContainerNumber {
   ContainerNumber.of(word) else fail ParseError.bad_arguments
+}
+
+fn parse_handover(word: Str) -> HandoverId {
+  HandoverId(word.parse_digits(10) else fail ParseError.bad_arguments)
 }

@@ -7,7 +7,7 @@ pub fn answer(state: State, query: Query) -> Text {
   match query {
     :holder(number) => {
       container = state.containers.get(number) else return Refusal.unknown_container.reply()
-      "OK {container.holder}"
+      "OK {container.holder} {container.open_handover.map(id => "{id}") else "-"}"
     }
   }
 }

@@ -1,10 +1,15 @@
 // Why a well-formed request was refused. README.md explains each reason.
 import ./handover { Outcome }
+import ./names { HandoverId }
 
 pub type Refusal =
   | already_registered
   | unknown_container
+  | unknown_handover
+  | unknown_crew
   | own_crew
+  | not_holder
+  | already_open(HandoverId)
   | not_party
   | not_receiver
   | already_scanned
@@ -12,5 +17,9 @@ pub type Refusal =
   | ended(Outcome)
 
 pub fn Refusal.reply(self) -> Text {
-  if self is :ended(outcome) { "ERR ended {outcome.name}" } else { "ERR {self}" }
+  match self {
+    :already_open(id) => "ERR already_open {id}"
+    :ended(outcome) => "ERR ended {outcome.name}"
+    else => "ERR {self}"
+  }
 }

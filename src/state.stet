@@ -1,16 +1,19 @@
 // The stored data. Its tables only grow, so they're kept on disk.
 import server/saved_state
 import server/store
-import ./names { ContainerNumber, Crew, RequestId }
+import ./handover { Handover }
+import ./names { ContainerNumber, Crew, HandoverId, RequestId }
 import ./protocol { Command }
 
-pub data Container { holder: Crew }
+pub data Container { holder: Crew, open_handover: HandoverId? = none }
 
 // What a write asked for, and the reply that it got, word for word.
 pub data Receipt { command: Command, reply: Text }
 
 pub type State {
   pub containers: store.Table<ContainerNumber, Container, store.OnDisk> = store.Table(),
+  pub handovers: store.Table<HandoverId, Handover, store.OnDisk> = store.Table(),
+  pub handover_count: Size = 0,
   pub receipts: store.Table<(Crew, RequestId), Receipt, store.OnDisk> = store.Table(),
 }
 

@@ -7,6 +7,7 @@ import server/config
 import server/listener
 import server/rules
 import server/store
+import ./commands { Policy }
 import ./names { Crew, RequestId }
 import ./protocol { Command, Query }
 import ./queries
@@ -23,7 +24,11 @@ pub const options: listener.Options = listener.Options {
   evict_when_full: :any_idle,  // Scanners vanish without closing, and reconnect by themselves.
 }
 
-pub fn handle_connection(edit connection: listener.Connection, tokens: config.Tokens) {
+pub fn handle_connection(
+  edit connection: listener.Connection,
+  tokens: config.Tokens,
+  policy: Policy,
+) {
   crew = sign_in(edit connection, tokens) else return
   loop {
     line = next_line(edit connection)
@@ -38,7 +43,7 @@ pub fn handle_connection(edit connection: listener.Connection, tokens: config.To
     reply: Text = match request {
       :sign_in(_) => "ERR already_signed_in"
       :query(query) => answer_query(query) catch e { report_failure(e) }
-      :write(id, command) => write(crew, id, command) catch e { report_failure(e) }
+      :write(id, command) => write(policy, crew, id, command) catch e { report_failure(e) }
     }
 
     connection.send("{reply}\n")
@@ -77,7 +82,7 @@ fn answer_query(query: Query) -> Text {
   store.read_state(database.state(), state => queries.answer(state, query))
 }
 
-fn write(crew: Crew, id: RequestId, command: Command) -> Text {
+fn write(policy: Policy, crew: Crew, id: RequestId, command: Command) -> Text {
   // A repeat needs no change to the store, so it's answered even while nothing can be saved.
   earlier = store.read_state(database.state(), state => {
     receipts.reply_to_repeat(state, crew, id, command)
@@ -86,7 +91,9 @@ fn write(crew: Crew, id: RequestId, command: Command) -> Text {
   if earlier is some(reply) { return reply }
 
   // The original may still be on its way to the disk, so run_once looks again.
-  database.change(rules.no_caller(), (state, _) => receipts.run_once(edit state, crew, id, command))
+  database.change(rules.no_caller(), (state, tx) => {
+    receipts.run_once(edit state, policy, crew, id, command, tx.now)
+  })
 }
 
 // A write that fails may still have been saved. The scanner finds out by sending it again.
