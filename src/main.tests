@@ -126,6 +126,13 @@ test "a different seal leaves custody where it was, and the holder can start aga
     expect ask("ramp", "CONFIRM confirm 1") == "ERR ended seal_mismatch"
     expect ask("ramp", "HOLDER AKE1") == "OK warehouse -"
     expect ask("warehouse", "OPEN again AKE1 ramp") == "OK 2"
+
+    power_loss()
+    start([])
+    history = ask("airline", "HISTORY AKE1")
+    expect history.starts_with("OK 2\n2 AKE1 warehouse ramp awaiting_scans ")
+    expect history.contains("\n1 AKE1 warehouse ramp seal_mismatch ")
+    expect history.ends_with(" AKE1/S1 AKE1/S2")
   })
 }
 

@@ -3,7 +3,11 @@ import ./handover { Scan, Step }
 import ./names { ContainerNumber, Crew, HandoverId, RequestId, SealNumber }
 
 pub type Request = sign_in(token: Text) | query(Query) | write(id: RequestId, command: Command)
-pub type Query = holder(ContainerNumber)
+
+pub type Query =
+  | holder(ContainerNumber)
+  | status(HandoverId)
+  | history(container: ContainerNumber, before: HandoverId?)
 
 pub type Command =
   | register(ContainerNumber)
@@ -25,13 +29,18 @@ pub fn parse(line: [u8]) -> Request {
     ["CONFIRM", id, number] => :write(parse_id(id), :step(parse_handover(number), :confirm))
     ["CANCEL", id, number] => :write(parse_id(id), :step(parse_handover(number), :cancel))
     ["HOLDER", container] => :query(:holder(parse_container(container)))
+    ["STATUS", number] => :query(:status(parse_handover(number)))
+    ["HISTORY", container] => :query(:history(parse_container(container), none))
+    ["HISTORY", container, before] =>
+      :query(:history(parse_container(container), parse_handover(before)))
     [word, ..] if is_command(word) => fail ParseError.bad_arguments
     else => fail ParseError.unknown_command
   }
 }
 
 fn is_command(word: Str) -> Bool {
-  word is "AUTH" | "REGISTER" | "OPEN" | "SCAN" | "CONFIRM" | "CANCEL" | "HOLDER"
+  word is "AUTH" | "REGISTER" | "OPEN" | "SCAN" | "CONFIRM" | "CANCEL" | "HOLDER" | "STATUS"
+    | "HISTORY"
 }
 
 fn parse_id(word: Str) -> RequestId { RequestId.of(word) else fail ParseError.bad_arguments }

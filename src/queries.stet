@@ -1,7 +1,11 @@
 // The requests that only read. Any crew that has signed in may make them.
+import ./handover { Handover, Scan }
+import ./names { ContainerNumber, HandoverId }
 import ./protocol { Query }
 import ./refusal { Refusal }
 import ./state { State }
+
+const handovers_per_page = 100
 
 pub fn answer(state: State, query: Query) -> Text {
   match query {
@@ -9,5 +13,35 @@ pub fn answer(state: State, query: Query) -> Text {
       container = state.containers.get(number) else return Refusal.unknown_container.reply()
       "OK {container.holder} {container.open_handover.map(id => "{id}") else "-"}"
     }
+    :status(id) => {
+      found = state.handovers.get(id) else return Refusal.unknown_handover.reply()
+      "OK {describe(id, found)}"
+    }
+    :history(number, before) => {
+      if not state.containers.has(number) { return Refusal.unknown_container.reply() }
+      lines = history(state, number, before)
+      var reply = "OK {lines.size}"
+      for line in lines { reply.add("\n{line}") }
+      reply
+    }
   }
+}
+
+// Returns one page of a container's handovers, newest first.
+fn history(state: State, number: ContainerNumber, before: HandoverId?) -> List<Text> {
+  all = state.handovers.all_with_key(it => it.container, number)
+  wanted = if before is some(id) { all.before(id) } else { all }
+  wanted.reversed().limit(handovers_per_page).to_list().map(((id, found)) => describe(id, found))
+}
+
+fn describe(id: HandoverId, it: Handover) -> Text {
+  ended_at = it.ending.map(ending => "{ending.at}") else "-"
+  scans = "{describe_scan(it, it.sender_scan)} {describe_scan(it, it.receiver_scan)}"
+  "{id} {it.container} {it.sender} {it.receiver} {it.status()} {it.opened_at} {ended_at} {scans}"
+}
+
+// An open handover doesn't show its numbers, so that one side can't just copy the other's scan.
+fn describe_scan(owner: Handover, scan: Scan?) -> Text {
+  some(Scan { container, seal }) = scan else return "-"
+  if owner.is_open() { "scanned" } else { "{container}/{seal}" }
 }

@@ -7,12 +7,18 @@ import ./protocol { Command }
 
 pub data Container { holder: Crew, open_handover: HandoverId? = none }
 
+pub data HandoverIndexes { container: store.Index<ContainerNumber> }
+
+pub HandoverIndexes is store.Indexes<HandoverId, Handover> {
+  fn add_keys(edit self, _id: HandoverId, row: Handover) { @container.add(row.container) }
+}
+
 // What a write asked for, and the reply that it got, word for word.
 pub data Receipt { command: Command, reply: Text }
 
 pub type State {
   pub containers: store.Table<ContainerNumber, Container, store.OnDisk> = store.Table(),
-  pub handovers: store.Table<HandoverId, Handover, store.OnDisk> = store.Table(),
+  pub handovers: store.Table<HandoverId, Handover, store.OnDisk, HandoverIndexes> = store.Table(),
   pub handover_count: Size = 0,
   pub receipts: store.Table<(Crew, RequestId), Receipt, store.OnDisk> = store.Table(),
 }

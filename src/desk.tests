@@ -1,0 +1,25 @@
+// A helper that answers requests as talk.stet does, but with no network, no disk and no clock.
+import ./commands { Policy }
+import ./names { Crew }
+import ./protocol
+import ./queries
+import ./receipts
+import ./state { State }
+
+pub data Desk { state: State = State {}, now: Moment = Moment.epoch(), request_count: Int = 0 }
+
+pub fn policy() -> Policy { Policy { crews: ["warehouse", "ramp", "airline"] } }
+
+pub fn Desk.send(edit self, crew: Crew, line: Str) -> Text {
+  match protocol.parse(line) catch e { panic("{e}") } {
+    :sign_in(_) => panic("a desk has no sessions")
+    :query(query) => queries.answer(@state, query)
+    :write(id, command) => receipts.run_once(edit @state, policy(), crew, id, command, @now)
+  }
+}
+
+// Sends a write with a new ID, and fails the test if it's refused.
+pub fn Desk.write(edit self, crew: Crew, verb: Str, arguments: Str) {
+  @request_count += 1
+  expect @send(crew, "{verb} auto-{@request_count} {arguments}").starts_with("OK")
+}
