@@ -1,4 +1,5 @@
-// The requests that write. Nothing here waits, and a refused command changes nothing.
+// The requests that write. Nothing here waits, and a refused command changes nothing, except
+// that it may expire an overdue handover.
 import ./handover { Handover, Step }
 import ./names { ContainerNumber, Crew, HandoverId }
 import ./protocol { Command }
@@ -6,7 +7,7 @@ import ./refusal { Refusal }
 import ./state { Container, State }
 
 // What the operator chose when starting the server.
-pub data Policy { crews: List<Crew> }
+pub data Policy { crews: List<Crew>, expire_after: Duration }
 
 // Returns the reply.
 pub fn run(edit state: State, policy: Policy, crew: Crew, command: Command, now: Moment) -> Text {
@@ -33,11 +34,15 @@ fn open(
   receiver: Crew,
   now: Moment,
 ) -> HandoverId {
+  if state.containers.get(number)?.open_handover is some(earlier) {
+    expire_if_overdue(edit state, earlier, now)
+  }
+
   container = state.containers.get(number) else fail Refusal.unknown_container
   if crew != container.holder { fail Refusal.not_holder }
   if container.open_handover is some(pending) { fail Refusal.already_open(pending) }
   if not policy.crews.has(receiver) { fail Refusal.unknown_crew }
-  opened = handover.open(number, crew, receiver, now)
+  opened = handover.open(number, crew, receiver, now, policy.expire_after)
 
   state.handover_count += 1
   id = HandoverId(state.handover_count)
@@ -47,10 +52,21 @@ fn open(
 }
 
 fn take_step(edit state: State, crew: Crew, id: HandoverId, step: Step, now: Moment) -> Handover {
+  expire_if_overdue(edit state, id, now)
+
   var current = state.handovers.get(id) else fail Refusal.unknown_handover
   current.take_step(crew, step, now)
   save(edit state, id, current)
   current
+}
+
+// A background job calls this at each deadline. The job can run late, so commands call it too.
+// Expiry is saved, and not worked out at each read, so that setting the clock back can't undo it.
+pub fn expire_if_overdue(edit state: State, id: HandoverId, now: Moment) {
+  var current = state.handovers.get(id) else return
+  if not current.is_overdue(now) { return }
+  current.expire()
+  save(edit state, id, current)
 }
 
 // Saves a handover that was open. If it has ended, this is where custody moves or stays.

@@ -8,7 +8,9 @@ import ./state { State }
 
 pub data Desk { state: State = State {}, now: Moment = Moment.epoch(), request_count: Int = 0 }
 
-pub fn policy() -> Policy { Policy { crews: ["warehouse", "ramp", "airline"] } }
+pub fn policy() -> Policy {
+  Policy { crews: ["warehouse", "ramp", "airline"], expire_after: 15m }
+}
 
 pub fn Desk.send(edit self, crew: Crew, line: Str) -> Text {
   match protocol.parse(line) catch e { panic("{e}") } {

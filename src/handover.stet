@@ -1,5 +1,5 @@
 // One handover of one container, from its opening to its ending. Other modules can't write its
-// fields, so they can only move it along by `take_step`.
+// fields, so they can only move it along by `take_step` and `expire`.
 must not panic
 
 import server/store
@@ -18,6 +18,7 @@ pub type Outcome =
   | container_mismatch  // One side scanned a container that the handover isn't for.
   | canceled            // The sender called it off.
   | declined            // The receiver called it off.
+  | expired             // Nothing else had ended it by its deadline.
 
 pub data Ending { outcome: Outcome, at: Moment }
 
@@ -26,6 +27,7 @@ pub type Handover {
   pub readonly sender: Crew,
   pub readonly receiver: Crew,
   pub readonly opened_at: Moment,
+  pub readonly deadline: Moment,
   pub readonly sender_scan: Scan? = none,
   pub readonly receiver_scan: Scan? = none,
   pub readonly ending: Ending? = none,
@@ -33,14 +35,22 @@ pub type Handover {
 
 pub Handover is store.Row
 
-pub fn open(container: ContainerNumber, sender: Crew, receiver: Crew, now: Moment) -> Handover {
+pub fn open(
+  container: ContainerNumber,
+  sender: Crew,
+  receiver: Crew,
+  now: Moment,
+  time_allowed: Duration,
+) -> Handover {
   if sender == receiver { fail Refusal.own_crew }
-  Handover { container, sender, receiver, opened_at: now }
+  Handover { container, sender, receiver, opened_at: now, deadline: now + time_allowed }
 }
 
 pub fn Handover.is_open(self) -> Bool { @ending is none }
 
 pub fn Handover.outcome(self) -> Outcome? { @ending?.outcome }
+
+pub fn Handover.is_overdue(self, now: Moment) -> Bool { @is_open() and now >= @deadline }
 
 // The word that tells a scanner where the handover stands.
 pub fn Handover.status(self) -> Str {
@@ -50,7 +60,16 @@ pub fn Handover.status(self) -> Str {
 
 fn Handover.has_both_scans(self) -> Bool { @sender_scan is not none and @receiver_scan is not none }
 
+// It ends as of its deadline, however late that's noticed.
+pub fn Handover.expire(edit self) {
+  require @is_open()
+
+  @end(:expired, @deadline)
+}
+
 pub fn Handover.take_step(edit self, crew: Crew, step: Step, now: Moment) {
+  require not @is_overdue(now)
+
   if crew != @sender and crew != @receiver { fail Refusal.not_party }
   if @outcome() is some(outcome) { fail Refusal.ended(outcome) }
 

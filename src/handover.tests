@@ -4,7 +4,7 @@ fn scan(container: ContainerNumber, seal: SealNumber) -> Step { :scan(Scan { con
 
 // A handover of AKE1 from the warehouse to the ramp crew, after these steps.
 fn after(steps: [(Crew, Step)]) -> Handover {
-  var handover = open("AKE1", "warehouse", "ramp", now)
+  var handover = open("AKE1", "warehouse", "ramp", now, 15m)
   for (crew, step) in steps { handover.take_step(crew, step, now) }
   handover
 }
@@ -13,7 +13,7 @@ fn scanned_by_both() -> Handover {
   after([("warehouse", scan("AKE1", "S1")), ("ramp", scan("AKE1", "S1"))])
 }
 
-expect open("AKE1", "ramp", "ramp", now) fails :own_crew
+expect open("AKE1", "ramp", "ramp", now, 15m) fails :own_crew
 
 test "either side may scan first, and the receiver can confirm only after both" {
   (first, second) = each(("warehouse", "ramp"), ("ramp", "warehouse"))

@@ -1,4 +1,4 @@
-// custody --listen HOST:PORT
+// custody --listen HOST:PORT [--expire-after 15m]
 //
 // Keeps track of which crew is answerable for each sealed cargo container. TOKENS lists the
 // scanners' tokens, and DATA names the folder for the records. README.md has the protocol.
@@ -8,6 +8,7 @@ import settings
 import system
 import tasks
 import server/config
+import server/jobs
 import server/listener
 import server/saved_state
 import server/saved_state_disk
@@ -17,7 +18,8 @@ import ./state { database }
 import ./talk
 
 data Options is cli.Cli {
-  listen: net.Address,  // where scanners connect
+  listen: net.Address,           // where scanners connect
+  expire_after: Duration = 15m,  // how long a handover may stay open
 }
 
 fn crews_in(tokens: config.Tokens) -> List<Crew> {
@@ -25,6 +27,14 @@ fn crews_in(tokens: config.Tokens) -> List<Crew> {
     Crew.of(name)
       else fail settings.invalid("TOKENS", "a crew's name is 1 to 64 of a-z, 0-9, - and _")
   })
+}
+
+fn expire_handovers() {
+  jobs.when_due(
+    database,
+    state => state.handovers.times(it => it.deadline),
+    (state, tx, id) => commands.expire_if_overdue(edit state, id, tx.now),
+  )
 }
 
 fn serve(address: net.Address, tokens: config.Tokens, policy: Policy) {
@@ -35,6 +45,7 @@ fn serve(address: net.Address, tokens: config.Tokens, policy: Policy) {
     port => Console.line("listening on {address.line_with_port(port)}"),
     connection => talk.handle_connection(edit connection, tokens, policy),
     talk.send_goodbye,
+    background: expire_handovers,
   )
   if not has_listened { tasks.quit(1) }
 }
@@ -44,8 +55,12 @@ fn serve(address: net.Address, tokens: config.Tokens, policy: Policy) {
 fn main() {
   system.private_file_modes()  // so that this machine's other users can't read what it saves
   options = cli.read<Options>("custody")
+  if options.expire_after <= 0s {
+    fail cli.invalid("custody", "--expire-after has to be more than 0s")
+  }
+
   tokens = config.tokens_from_env("TOKENS")
-  policy = Policy { crews: crews_in(tokens) }
+  policy = Policy { crews: crews_in(tokens), expire_after: options.expire_after }
   with saved_state.Store = saved_state_disk.open(database) {
     database.upkeep().run(() => serve(options.listen, tokens, policy))
   }

@@ -1,7 +1,8 @@
 // These tests run the real main on a simulated network, disk and clock.
 import tasks
 import server/scenarios {
-  checkpoint, close, power_loss, send_sigterm, set_disk_fault, start, wait, write_bytes,
+  checkpoint, close, day, move_clock, power_loss, send_sigterm, set_disk_fault, start, wait,
+  write_bytes,
 }
 import ./scanners { ask, send, token }
 
@@ -179,6 +180,44 @@ test "when one side confirms as the other cancels, both are told the same ending
   })
 }
 
+// ## Expiry
+
+test "an abandoned handover expires by itself, and setting the clock back doesn't reopen it" {
+  with_server(() => {
+    open_and_scan()
+    move_clock(14m)
+    wait(5s)
+    expect ask("ramp", "HOLDER AKE1") == "OK warehouse 1"
+    wait(1m)
+    expect ask("ramp", "HOLDER AKE1") == "OK warehouse -"
+
+    move_clock(-1h)
+    expect ask("ramp", "CONFIRM confirm 1") == "ERR ended expired"
+  })
+}
+
+test "a handover keeps its deadline through a restart with another setting" {
+  with_server(() => {
+    open_and_scan()
+    power_loss()
+    move_clock(1h)
+    start(["--listen", "127.0.0.1:8090", "--expire-after", "2h"])
+    wait(5s)
+    expect ask("ramp", "STATUS 1").starts_with("OK 1 AKE1 warehouse ramp expired ")
+
+    expect ask("warehouse", "OPEN again AKE1 ramp") == "OK 2"
+    move_clock(1h)
+    wait(5s)
+    expect ask("ramp", "HOLDER AKE1") == "OK warehouse 2"
+  })
+}
+
+test "the server won't start if handovers would expire at once" {
+  scenarios.run(main, autostart: false, settings: [scanners.tokens_setting()], () => {
+    expect scenarios.run_command("--listen 127.0.0.1:8090 --expire-after 0s").exit_code == 2
+  })
+}
+
 // ## Repeats
 
 test "repeats get their original replies after the container has changed hands and come back" {
@@ -199,7 +238,7 @@ test "repeats get their original replies after the container has changed hands a
     for (crew, request, reply) in conversation { expect ask(crew, request) == reply }
 
     power_loss()
-    scenarios.move_clock(scenarios.day * 400)
+    move_clock(day * 400)
     start([])
     for (crew, request, reply) in conversation {
       expect ask(crew, request) == reply

@@ -7,10 +7,13 @@ import ./protocol { Command }
 
 pub data Container { holder: Crew, open_handover: HandoverId? = none }
 
-pub data HandoverIndexes { container: store.Index<ContainerNumber> }
+pub data HandoverIndexes { container: store.Index<ContainerNumber>, deadline: store.Due }
 
 pub HandoverIndexes is store.Indexes<HandoverId, Handover> {
-  fn add_keys(edit self, _id: HandoverId, row: Handover) { @container.add(row.container) }
+  fn add_keys(edit self, _id: HandoverId, row: Handover) {
+    @container.add(row.container)
+    if row.is_open() { @deadline.add(row.deadline) }
+  }
 }
 
 // What a write asked for, and the reply that it got, word for word.

@@ -1,0 +1,37 @@
+// A desk has no background job, so these show what commands do when that job is late.
+import ./desk { Desk }
+
+fn ready_to_confirm() -> Desk {
+  var office = Desk {}
+  office.write("warehouse", "REGISTER", "AKE1")
+  office.write("warehouse", "OPEN", "AKE1 ramp")
+  office.write("warehouse", "SCAN", "1 AKE1 S1")
+  office.write("ramp", "SCAN", "1 AKE1 S1")
+  office
+}
+
+test "a confirmation just before the deadline is in time, and the transfer never expires" {
+  var office = ready_to_confirm()
+  office.now += 15m - 1ms
+  expect office.send("ramp", "CONFIRM a 1") == "OK transferred"
+  office.now += 1h
+  expect office.send("warehouse", "CANCEL a 1") == "ERR ended transferred"
+  expect office.send("ramp", "HOLDER AKE1") == "OK ramp -"
+}
+
+test "a confirmation at the deadline is too late, even if the clock then goes back" {
+  var office = ready_to_confirm()
+  office.now += 15m
+  expect office.send("ramp", "CONFIRM a 1") == "ERR ended expired"
+  office.now -= 15m
+  expect office.send("ramp", "CONFIRM b 1") == "ERR ended expired"
+  expect office.send("ramp", "HOLDER AKE1") == "OK warehouse -"
+}
+
+test "an overdue handover doesn't block the next one, and ends as of its deadline" {
+  var office = ready_to_confirm()
+  office.now += 2h
+  expect office.send("warehouse", "OPEN a AKE1 airline") == "OK 2"
+  expect office.send("ramp", "STATUS 1")
+    == "OK 1 AKE1 warehouse ramp expired 1970-01-01T00:00:00.000Z 1970-01-01T00:15:00.000Z AKE1/S1 AKE1/S1"
+}
