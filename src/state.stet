@@ -1,4 +1,5 @@
-// The stored data. Its tables only grow, so they're kept on disk.
+// The stored data, and the rules that every change to it has to follow. Its tables only grow, so
+// they're kept on disk.
 import server/saved_state
 import server/store
 import ./handover { Handover }
@@ -31,5 +32,55 @@ pub State is store.Tables
 pub const database = saved_state.Database<State>.new()
 
 pub State is saved_state.Stored {
-  fn rules(_before: State, _after: State, edit _tx: saved_state.Tx) {}
+  // This runs after every change, and nothing is saved if a rule is broken.
+  fn rules(before: State, after: State, edit tx: saved_state.Tx) {
+    custody_is_earned = after.containers.all_changes(before.containers, (number, was, now) => {
+      match (was, now) {
+        (_, none) => false
+        (none, some(_)) => true
+        (some(from), some(to)) =>
+          from.holder == to.holder or was_handed_over(before, after, number, from, to.holder)
+      }
+    })
+
+    tx.guard_rule("a container keeps its holder until a handover transfers it", custody_is_earned)
+
+    holder_opens = after.handovers.all_changes(before.handovers, (id, was, now) => {
+      if was is none and now is some(opened) {
+        was_opened_by_holder(after, id, opened)
+      } else {
+        true
+      }
+    })
+
+    tx.guard_rule("only the holder opens a handover", holder_opens)
+
+    endings_are_final = after.handovers.all_old_rows(before.handovers, was => was.is_open())
+    tx.guard_rule("a handover that has ended is never changed or removed", endings_are_final)
+
+    receipts_are_final = after.receipts.all_old_rows(before.receipts, _ => false)
+    tx.guard_rule("a receipt is never changed or removed", receipts_are_final)
+  }
+}
+
+// Whether the container's open handover ended in this change, as a transfer to `receiver`.
+fn was_handed_over(
+  before: State,
+  after: State,
+  number: ContainerNumber,
+  from: Container,
+  receiver: Crew,
+) -> Bool {
+  id = from.open_handover else return false
+  was = before.handovers.get(id) else return false
+  now = after.handovers.get(id) else return false
+  was.is_open()
+    and now.outcome() == :transferred
+    and now.container == number
+    and now.sender == from.holder
+    and now.receiver == receiver
+}
+
+fn was_opened_by_holder(after: State, id: HandoverId, opened: Handover) -> Bool {
+  after.containers.get(opened.container) == Container { holder: opened.sender, open_handover: id }
 }
