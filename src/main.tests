@@ -291,3 +291,41 @@ test "while the disk is full, repeats and reads are answered, and a new write ca
     expect ask("ramp", "REGISTER 2 AKE2") == "OK"
   })
 }
+
+// ## Failures
+// Each of these runs many times, with a different fault inside `simulate`: a crash, a power loss,
+// a full disk or a failed sync, at each write and sync in turn.
+
+test "whatever fails, a transfer happens whole or not at all, and a repeat completes it once" {
+  with_server(() => {
+    open_and_scan()
+    reply = simulate(() => ask("ramp", "CONFIRM confirm 1"))
+
+    holder = ask("airline", "HOLDER AKE1")
+    status = ask("airline", "STATUS 1")
+    was_saved = holder == "OK ramp -" and status.contains(" transferred ")
+    was_dropped = holder == "OK warehouse 1" and status.contains(" awaiting_confirmation ")
+    expect was_saved or (was_dropped and (reply == "" or reply == "ERR try_again"))
+
+    expect ask("ramp", "CONFIRM confirm 1") == "OK transferred"
+    power_loss()
+    start([])
+    expect ask("airline", "HOLDER AKE1") == "OK ramp -"
+  })
+}
+
+test "whatever fails, a scanner that repeats its requests opens one handover, and loses no scan" {
+  with_server(() => {
+    expect ask("warehouse", "REGISTER register AKE1") == "OK"
+    simulate(() => {
+      if ask("warehouse", "OPEN open AKE1 ramp") == "OK 1" {
+        _ = ask("warehouse", "SCAN scan 1 AKE1 S1")
+      }
+    })
+
+    expect ask("warehouse", "OPEN open AKE1 ramp") == "OK 1"
+    expect ask("warehouse", "SCAN scan 1 AKE1 S1") == "OK awaiting_scans"
+    expect ask("ramp", "SCAN scan 1 AKE1 S2") == "OK seal_mismatch"
+    expect ask("ramp", "HISTORY AKE1").lines().size == 2
+  })
+}

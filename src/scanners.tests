@@ -15,10 +15,12 @@ pub fn send(connection: Str, line: Str) -> Text {
   write_bytes(connection, "{line}\n", 10s).bytes().utf8_lossy().trim_end()
 }
 
-// Signs in on a new connection, sends one request, and drops off.
+// Signs in on a new connection, sends one request, and drops off. If a crash closes the connection
+// first, the request isn't sent, since it would go on another that hasn't signed in.
 pub fn ask(crew: Str, request: Str, connection: Str = "scanner") -> Text {
-  _ = send(connection, "AUTH {token(crew)}")
-  reply = send(connection, request)
+  greeting = write_bytes(connection, "AUTH {token(crew)}\n", 10s)
+  is_signed_in = greeting.bytes().starts_with("OK ") and not greeting.is_closed()
+  reply: Text = if is_signed_in { send(connection, request) } else { "" }
   close(connection)
   reply
 }
