@@ -6,8 +6,11 @@ import ./protocol { Command }
 import ./refusal { Refusal }
 import ./state { Container, State }
 
+// The upper bound is the most that a rate limit can count.
+pub type WritesPerHour = Int where 1 <= it <= 0x7fff_ffff
+
 // What the operator chose when starting the server.
-pub data Policy { crews: List<Crew>, expire_after: Duration }
+pub data Policy { crews: List<Crew>, expire_after: Duration, writes_per_hour: WritesPerHour }
 
 // Returns the reply.
 pub fn run(edit state: State, policy: Policy, crew: Crew, command: Command, now: Moment) -> Text {

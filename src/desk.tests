@@ -9,7 +9,7 @@ import ./state { State }
 pub data Desk { state: State = State {}, now: Moment = Moment.epoch(), request_count: Int = 0 }
 
 pub fn policy() -> Policy {
-  Policy { crews: ["warehouse", "ramp", "airline"], expire_after: 15m }
+  Policy { crews: ["warehouse", "ramp", "airline"], expire_after: 15m, writes_per_hour: 100_000 }
 }
 
 pub fn Desk.send(edit self, crew: Crew, line: Str) -> Text {

@@ -1,4 +1,4 @@
-// custody --listen HOST:PORT [--expire-after 15m]
+// custody --listen HOST:PORT [--expire-after 15m] [--writes-per-hour 100000]
 //
 // Keeps track of which crew is answerable for each sealed cargo container. TOKENS lists the
 // scanners' tokens, and DATA names the folder for the records. README.md has the protocol.
@@ -12,14 +12,15 @@ import server/jobs
 import server/listener
 import server/saved_state
 import server/saved_state_disk
-import ./commands { Policy }
+import ./commands { Policy, WritesPerHour }
 import ./names { Crew }
 import ./state { database }
 import ./talk
 
 data Options is cli.Cli {
-  listen: net.Address,           // where scanners connect
-  expire_after: Duration = 15m,  // how long a handover may stay open
+  listen: net.Address,                       // where scanners connect
+  expire_after: Duration = 15m,              // how long a handover may stay open
+  writes_per_hour: WritesPerHour = 100_000,  // how many new writes each crew may make
 }
 
 fn crews_in(tokens: config.Tokens) -> List<Crew> {
@@ -60,7 +61,12 @@ fn main() {
   }
 
   tokens = config.tokens_from_env("TOKENS")
-  policy = Policy { crews: crews_in(tokens), expire_after: options.expire_after }
+  policy = Policy {
+    crews: crews_in(tokens),
+    expire_after: options.expire_after,
+    writes_per_hour: options.writes_per_hour,
+  }
+
   with saved_state.Store = saved_state_disk.open(database) {
     database.upkeep().run(() => serve(options.listen, tokens, policy))
   }

@@ -292,6 +292,20 @@ test "while the disk is full, repeats and reads are answered, and a new write ca
   })
 }
 
+test "a crew that's over its quota can still repeat and read, and doesn't hold up other crews" {
+  with_server(() => {
+    start(["--listen", "127.0.0.1:8090", "--writes-per-hour", "2"])
+    for id in 1..=2 { expect ask("ramp", "REGISTER {id} AKE{id}") == "OK" }
+    expect ask("ramp", "REGISTER 3 AKE3") == "ERR over_quota"
+    expect ask("ramp", "REGISTER 1 AKE1") == "OK"
+    expect ask("ramp", "HOLDER AKE3") == "ERR unknown_container"
+    expect ask("warehouse", "REGISTER 1 AKE4") == "OK"
+
+    wait(2h, jumps: 4)
+    expect ask("ramp", "REGISTER 3 AKE3") == "OK"
+  })
+}
+
 // ## Failures
 // Each of these runs many times, with a different fault inside `simulate`: a crash, a power loss,
 // a full disk or a failed sync, at each write and sync in turn.

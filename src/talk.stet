@@ -5,6 +5,7 @@ import net
 import server/auth_throttle
 import server/config
 import server/listener
+import server/rate
 import server/rules
 import server/store
 import ./commands { Policy }
@@ -89,6 +90,10 @@ fn write(policy: Policy, crew: Crew, id: RequestId, command: Command) -> Text {
   })
 
   if earlier is some(reply) { return reply }
+
+  // Every write leaves a receipt, so a scanner that's stuck in a loop could fill everyone's disk.
+  quota = rate.Rate { name: "writes", n: policy.writes_per_hour, per: 1h }
+  if not rate.spend(quota, crew, 1) { return "ERR over_quota" }
 
   // The original may still be on its way to the disk, so run_once looks again.
   database.change(rules.no_caller(), (state, tx) => {
