@@ -32,6 +32,25 @@ pub type Handover {
   pub readonly receiver_scan: Scan? = none,
   pub readonly ending: Ending? = none,
 }
+  claim @sender != @receiver
+
+  // A transfer means that both sides scanned this container and the same seal, and it was in time.
+  claim if @ending is some(ending) and ending.outcome is :transferred {
+    @sender_scan?.container == @container
+      and @receiver_scan == @sender_scan
+      and ending.at < @deadline
+  }
+
+  // Different seals for this container are always on record as a disagreement, and only they are.
+  claim (@ending?.outcome == :seal_mismatch)
+    == (@sender_scan?.container == @container
+      and @receiver_scan?.container == @container
+      and @sender_scan?.seal != @receiver_scan?.seal)
+
+  // The same goes for a scan of another container.
+  claim (@ending?.outcome == :container_mismatch)
+    == ((@sender_scan is some(sent) and sent.container != @container)
+      or (@receiver_scan is some(got) and got.container != @container))
 
 pub Handover is store.Row
 
@@ -62,13 +81,48 @@ fn Handover.has_both_scans(self) -> Bool { @sender_scan is not none and @receive
 
 // It ends as of its deadline, however late that's noticed.
 pub fn Handover.expire(edit self) {
-  require @is_open()
+  proved require @is_open()
 
-  @end(:expired, @deadline)
+  @ending = Ending { outcome: :expired, at: @deadline }
 }
 
 pub fn Handover.take_step(edit self, crew: Crew, step: Step, now: Moment) {
-  require not @is_overdue(now)
+  proved require not @is_overdue(now)
+
+  spec is_sender = crew == old @sender
+  spec is_receiver = crew == old @receiver
+
+  // Each side can scan once and can call it off, and the receiver can confirm after both scans.
+  spec is_allowed = match step {
+    :scan(_) =>
+      (is_sender and old @sender_scan is none) or (is_receiver and old @receiver_scan is none)
+    :confirm => is_receiver and old @sender_scan is not none and old @receiver_scan is not none
+    :cancel => is_sender or is_receiver
+  }
+
+  claim succeeds == (old @ending is none and is_allowed)
+  claim if fails { identical(self, old self) }
+
+  // Nobody can scan for the other side, change a scan or change what the handover is about.
+  claim if succeeds and is_sender and step is :scan(scan) {
+    @sender_scan == scan
+  } else {
+    @sender_scan == old @sender_scan
+  }
+
+  claim if succeeds and is_receiver and step is :scan(scan) {
+    @receiver_scan == scan
+  } else {
+    @receiver_scan == old @receiver_scan
+  }
+
+  claim @container == old @container
+    and @sender == old @sender
+    and @receiver == old @receiver
+    and @deadline == old @deadline
+
+  // A confirmation makes it a transfer, and nothing else does.
+  claim if succeeds { (@ending?.outcome == :transferred) == (step is :confirm) }
 
   if crew != @sender and crew != @receiver { fail Refusal.not_party }
   if @outcome() is some(outcome) { fail Refusal.ended(outcome) }
@@ -76,13 +130,18 @@ pub fn Handover.take_step(edit self, crew: Crew, step: Step, now: Moment) {
   match step {
     :scan(scan) => @record_scan(crew, scan, now)
     :confirm => @confirm(crew, now)
-    :cancel => @end(if crew == @sender { :canceled } else { :declined }, now)
+    :cancel => {
+      outcome: Outcome = if crew == @sender { :canceled } else { :declined }
+      @ending = Ending { outcome, at: now }
+    }
   }
 }
 
 // A side's first scan stands. A disagreement ends the handover at once, so that nobody can scan
 // again until the numbers match and leave no trace.
 fn Handover.record_scan(edit self, crew: Crew, scan: Scan, now: Moment) {
+  proved require @is_open()
+
   edit own_scan = if crew == @sender { @sender_scan } else { @receiver_scan }
   if own_scan is not none { fail Refusal.already_scanned }
   own_scan = scan
@@ -96,9 +155,9 @@ fn Handover.record_scan(edit self, crew: Crew, scan: Scan, now: Moment) {
 
 // Scans that disagreed would have ended the handover, so it's enough that both are in.
 fn Handover.confirm(edit self, crew: Crew, now: Moment) {
+  proved require @is_open() and now < @deadline
+
   if crew != @receiver { fail Refusal.not_receiver }
   if not @has_both_scans() { fail Refusal.scans_missing }
-  @end(:transferred, now)
+  @ending = Ending { outcome: :transferred, at: now }
 }
-
-fn Handover.end(edit self, outcome: Outcome, at: Moment) { @ending = Ending { outcome, at } }

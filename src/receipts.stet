@@ -1,12 +1,18 @@
 // Makes a write safe to send again. Its reply is saved in the same change as its effects, and is
 // kept for good, since nothing limits how long a scanner can be out of reach.
 import ./commands { Policy }
-import ./names { Crew, RequestId }
+import ./handover { Scan }
+import ./names { ContainerNumber, Crew, HandoverId, RequestId }
 import ./protocol { Command }
 import ./state { Receipt, State }
 
 // Returns none if the crew hasn't used this ID.
 pub fn reply_to_repeat(state: State, crew: Crew, id: RequestId, command: Command) -> Text? {
+  claim (result is none) == (state.receipts.row((crew, id)) is none)
+  claim if state.receipts.row((crew, id)) is some(saved) and saved.command == command {
+    result == saved.reply
+  }
+
   receipt = try state.receipts.get((crew, id))
   if receipt.command == command { receipt.reply } else { "ERR id_reused" }
 }
@@ -20,10 +26,64 @@ pub fn run_once(
   command: Command,
   now: Moment,
 ) -> Text {
+  // A repeat changes nothing, and gets the reply on its receipt.
+  claim if (old state).receipts.row((crew, id)) is some(receipt) {
+    identical(state, old state) and (if receipt.command == command { result == receipt.reply })
+  } else {
+    state.receipts.row((crew, id)) is some(saved)
+      and saved.command == command
+      and saved.reply == result
+  }
+
+  // Nobody is made answerable for a container except by their own request.
+  claim if (old state).is_valid() {
+    every number: ContainerNumber {
+      if state.containers.row(number)?.holder != (old state).containers.row(number)?.holder {
+        state.containers.row(number)?.holder == crew
+          and command is :register(_) | :step(_, :confirm)
+      }
+    }
+  }
+
+  // Nobody opens a handover in another crew's name.
+  claim every number: HandoverId {
+    if (old state).handovers.row(number) is none and state.handovers.row(number) is some(opened) {
+      opened.sender == crew
+        and command == :open(opened.container, opened.receiver)
+        and opened.sender_scan is none
+        and opened.receiver_scan is none
+    }
+  }
+
+  // A handover keeps its receiver, and a side's scan comes only from that side's own request.
+  claim every number: HandoverId {
+    if (old state).handovers.row(number) is some(was) {
+      state.handovers.row(number) is some(current)
+        and current.receiver == was.receiver
+        and (current.sender_scan == was.sender_scan
+          or (crew == was.sender and is_scan(command, number, current.sender_scan)))
+        and (current.receiver_scan == was.receiver_scan
+          or (crew == was.receiver and is_scan(command, number, current.receiver_scan)))
+    }
+  }
+
+  // A transfer that's on record has moved custody.
+  claim every number: HandoverId {
+    if state.handovers.row(number) is some(ended)
+        and ended.ending?.outcome == :transferred
+        and (old state).handovers.row(number) != ended {
+      state.containers.row(ended.container)?.holder == ended.receiver
+    }
+  }
+
   if reply_to_repeat(state, crew, id, command) is some(reply) { return reply }
 
   // A refusal gets a receipt too, or a late repeat could succeed once things have changed.
   reply = commands.run(edit state, policy, crew, command, now) catch refusal { refusal.reply() }
   state.receipts.insert((crew, id), Receipt { command, reply })
   reply
+}
+
+spec fn is_scan(command: Command, number: HandoverId, recorded: Scan?) -> Bool {
+  command is :step(target, :scan(scan)) and target == number and recorded == scan
 }

@@ -55,13 +55,34 @@ pub State is saved_state.Stored {
 
     tx.guard_rule("only the holder opens a handover", holder_opens)
 
-    endings_are_final = after.handovers.all_old_rows(before.handovers, was => was.is_open())
+    endings_are_final = after.handovers.all_old_rows(before.handovers, was => was.ending is none)
     tx.guard_rule("a handover that has ended is never changed or removed", endings_are_final)
 
     receipts_are_final = after.receipts.all_old_rows(before.receipts, _ => false)
     tx.guard_rule("a receipt is never changed or removed", receipts_are_final)
+
+    // No command or job can break a rule. Only the tests that break one on purpose skip this.
+    if not tx.skips_proof {
+      proved require if before.is_valid() { after.is_valid() }
+      proved require if before.is_valid() { custody_is_earned }
+      proved require holder_opens and endings_are_final and receipts_are_final
+    }
   }
 }
+
+// Every open handover is from its container's holder, and is the one that the container names. So
+// no container has two.
+pub spec fn State.is_valid(self) -> Bool {
+  every id: HandoverId {
+    if @handovers.row(id) is some(row) and row.ending is none {
+      @containers.row(row.container) is some(container)
+        and container.holder == row.sender
+        and container.open_handover == id
+    }
+  }
+}
+
+pub proof fn new_state_is_valid() { claim State {}.is_valid() }
 
 // Whether the container's open handover ended in this change, as a transfer to `receiver`.
 fn was_handed_over(
@@ -74,8 +95,8 @@ fn was_handed_over(
   id = from.open_handover else return false
   was = before.handovers.get(id) else return false
   now = after.handovers.get(id) else return false
-  was.is_open()
-    and now.outcome() == :transferred
+  was.ending is none
+    and now.ending?.outcome == :transferred
     and now.container == number
     and now.sender == from.holder
     and now.receiver == receiver
