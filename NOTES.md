@@ -20,3 +20,15 @@
    it was and whoever holds the container now.
 6. How a handover ended is never rewritten.
 7. What the server has told me stays true through a crash or a power failure.
+
+## Other rules
+- Custody belongs to a crew, so any of its scanners can carry on with a handover that another began.
+- A scan of the wrong container ends the handover even if it was a slip. The holder opens a new one.
+- Seals are compared exactly, so case and leading zeros matter.
+- A request that arrives exactly at the deadline is too late. An expired handover's end time is its
+  deadline, though a query may still show it as open until the server has saved the expiry.
+- A deadline goes by the server's clock, keeps running while the server is down, and isn't extended
+  by a scan. Setting the clock back doesn't reopen a handover that has expired.
+- A line that's cut off by a dropped connection isn't run.
+- A refused write counts toward the crew's quota. A restart resets the count.
+- A container can't be removed or renumbered.

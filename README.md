@@ -1,3 +1,116 @@
 # Unit load custody handshake
 
-A TCP server that keeps track of which crew is answerable for each sealed cargo container.
+A TCP server that keeps track of which crew is answerable for each sealed cargo container. Custody
+moves only when the sender's and the receiver's scans agree and the receiver confirms. Scanners can
+drop off and send their requests again, and get the original replies.
+
+## Running it
+
+    stet build
+    export TOKENS=warehouse:example-token-warehouse,ramp:example-token-ramp
+    tmp/main --listen 127.0.0.1:7400
+
+| Setting | Meaning |
+|-|-|
+| `TOKENS` | `crew:token` pairs. List a crew once for each of its scanners, and use 16 random bytes, in hex, for each real token. To revoke one, remove it and restart |
+| `DATA` | The folder for the records, `data` by default. After the first run, set `DATA_THERE=1`, and the server won't start without them |
+| `--expire-after` | How long a new handover may stay open, `15m` by default |
+| `--writes-per-hour` | Each crew's quota of new writes, `100000` by default |
+
+Connections aren't encrypted, so keep the server on a private network or behind a TLS proxy. Records
+are kept for good, and take about 300 MB of disk for a million writes.
+
+## A handover
+Connect twice, as with `nc 127.0.0.1 7400`.
+
+| Session | Request | Reply |
+|-|-|-|
+| first | `AUTH example-token-warehouse` | `OK warehouse` |
+| first | `REGISTER w1 AKE12345BA` | `OK` |
+| first | `OPEN w2 AKE12345BA ramp` | `OK 1` |
+| first | `SCAN w3 1 AKE12345BA S-0042` | `OK awaiting_scans` |
+| second | `AUTH example-token-ramp` | `OK ramp` |
+| second | `HOLDER AKE12345BA` | `OK warehouse 1` |
+| second | `SCAN r1 1 AKE12345BA S-0042` | `OK awaiting_confirmation` |
+| second | `CONFIRM r2 1` | `OK transferred` |
+| first | `OPEN w2 AKE12345BA ramp` (a repeat) | `OK 1` |
+| first | `HOLDER AKE12345BA` | `OK ramp -` |
+
+## The protocol
+A request is a line of words, of up to 1,024 bytes, that ends in LF or CR LF. Replies come in the
+same order, and are `OK …` or `ERR reason`. The first line has to be `AUTH`, within 10 seconds. A
+session that's silent for 5 minutes is closed, or sooner if the server is full.
+
+| Request | Who may | After `OK` |
+|-|-|-|
+| `AUTH token` | anyone | the crew |
+| `REGISTER id container` | any crew, which becomes the first holder | |
+| `OPEN id container receiver` | the holder | the handover's number |
+| `SCAN id handover container seal` | each side, once, in either order | the status |
+| `CONFIRM id handover` | the receiver, after both scans | `transferred` |
+| `CANCEL id handover` | either side | the status |
+| `HOLDER container` | any crew | the holder, and the open handover's number or `-` |
+| `STATUS handover` | any crew | a record |
+| `HISTORY container [before]` | any crew | a count, and then a line for each record |
+
+A container's number is 1 to 32 of `A-Z 0-9`, and a crew's name is 1 to 64 of `a-z 0-9 - _`. A seal
+or an id is 1 to 64 visible ASCII characters.
+
+**Statuses.** An open handover is `awaiting_scans` or `awaiting_confirmation`. It ends as
+`transferred`, `seal_mismatch`, `container_mismatch` (a side scanned another container), `canceled`
+(by the sender), `declined` (by the receiver) or `expired`. Only `transferred` moves custody.
+
+**Records.** A record is `handover container sender receiver status opened ended sender-scan
+receiver-scan`, with times in RFC 3339 and `-` for what hasn't happened. A scan reads `scanned` while
+the handover is open, and `container/seal` afterward. `HISTORY` gives the newest 100. For the next
+page, pass the last number that you got.
+
+**Repeats.** The scanner chooses an `id` for each write, which no scanner of its crew has used, such
+as a UUID. If it gets no reply, it reconnects, signs in and sends the same line. A repeat gets the
+original reply, even a refusal, so use a new id to really try again, and `HOLDER` or `STATUS` to see
+how things stand now.
+
+| Error | Meaning |
+|-|-|
+| `already_registered` | The container has a holder |
+| `unknown_container`, `unknown_handover`, `unknown_crew` | There's no such thing |
+| `not_holder`, `not_party`, `not_receiver` | Your crew may not do that |
+| `own_crew` | The receiver is the sender |
+| `already_open N` | Handover N of this container has to end first |
+| `already_scanned` | Your side's first scan stands |
+| `scans_missing` | It's too early to confirm |
+| `ended STATUS` | The handover is over |
+
+The errors below are never kept as an id's reply.
+
+| Error | Meaning |
+|-|-|
+| `try_again` | The server is full or its disk failed. A write may have been saved, so send the same line again |
+| `over_quota` | Send the same line later. Repeats and reads still work |
+| `id_reused` | Your crew used that id for a different request |
+| `bad_arguments`, `already_signed_in` | Nothing was done |
+| `not_signed_in`, `bad_token`, `unknown_command`, `too_long` | Nothing was done, and the connection is closed |
+
+## What's proved
+These hold for every request that the server applies to its records.
+- A registered container always has one holder. That changes only when its open handover ends as a
+  transfer from the holder to the named receiver, by that receiver's own `CONFIRM`. A transfer that's
+  recorded has moved custody.
+- In a transfer, both sides scanned the handover's container and the same seal, and the receiver
+  confirmed before the deadline. A side's scan comes only from its own `SCAN`.
+- If the two sides' recorded scans of the container have different seals, the handover has ended as
+  `seal_mismatch`.
+- Only the holder can open a handover, and a container never has two that are open.
+- A repeat changes nothing, and gets the reply that was saved with the original. Saved replies and
+  ended handovers are never changed or removed.
+
+The proofs take the store library's word for what it saves and reads. The rest is only tested: signing
+in, parsing, that fair requests are accepted, the wording of replies, the three queries, how long a
+handover is given and that it then expires, the quota, races between scanners, and that replies stay
+true through crashes, power failures and a full disk.
+
+## The code
+In src/, main.stet starts the server and talk.stet handles each connection, with protocol.stet to
+parse its lines. A write goes through receipts.stet, which catches repeats, to commands.stet, and a
+read goes to queries.stet. handover.stet has the rules for one handover, and state.stet has the
+tables and the rules for every change to them.
