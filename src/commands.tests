@@ -1,4 +1,4 @@
-// A desk has no background job, so these show what commands do when that job is late.
+// These never run the expiry job, so they show what commands do when that job is late.
 import ./desk { Desk }
 
 fn ready_to_confirm() -> Desk {

@@ -1,6 +1,6 @@
 // A helper that answers requests as talk.stet does, but with no network, no disk and no clock.
 import ./commands { Policy }
-import ./names { Crew }
+import ./names { Crew, HandoverId }
 import ./protocol
 import ./queries
 import ./receipts
@@ -24,4 +24,11 @@ pub fn Desk.send(edit self, crew: Crew, line: Str) -> Text {
 pub fn Desk.write(edit self, crew: Crew, verb: Str, arguments: Str) {
   @request_count += 1
   expect @send(crew, "{verb} auto-{@request_count} {arguments}").starts_with("OK")
+}
+
+// Catches up with the deadlines, as the server's background job would.
+pub fn Desk.run_expiry_job(edit self) {
+  for id in 1..=@state.handover_count {
+    commands.expire_if_overdue(edit @state, HandoverId(id), @now)
+  }
 }
