@@ -258,6 +258,29 @@ test "an ID belongs to one crew and one request" {
   })
 }
 
+test "a receiver that sends another seal under a used ID isn't told that the scans agree" {
+  with_server(() => {
+    open_and_scan()
+    expect ask("ramp", "SCAN scan 1 AKE1 S2") == "ERR id_reused"
+    expect ask("ramp", "SCAN scan 1 AKE1 S1") == "OK awaiting_confirmation"
+  })
+}
+
+test "when two requests race for one ID, one is run and the other is refused" {
+  with_server(() => {
+    numbers = ["AKE1", "AKE2"]
+    replies = simulate(only: [], () => {
+      tasks.map(numbers, number => ask("ramp", "REGISTER 1 {number}", number))
+    })
+
+    expect replies.sorted() == ["ERR id_reused", "OK"]
+    for index, number in numbers {
+      expected = if replies[index] == "OK" { "OK ramp -" } else { "ERR unknown_container" }
+      expect ask("ramp", "HOLDER {number}") == expected
+    }
+  })
+}
+
 test "a repeat that races its original gets the same reply" {
   with_server(() => {
     replies = simulate(only: [], () => {

@@ -9,8 +9,8 @@ import ./state { Receipt, State }
 // Returns none if the crew hasn't used this ID.
 pub fn reply_to_repeat(state: State, crew: Crew, id: RequestId, command: Command) -> Text? {
   claim (result is none) == (state.receipts.row((crew, id)) is none)
-  claim if state.receipts.row((crew, id)) is some(saved) and saved.command == command {
-    result == saved.reply
+  claim if state.receipts.row((crew, id)) is some(saved) {
+    if saved.command == command { result == saved.reply } else { result == "ERR id_reused" }
   }
 
   receipt = try state.receipts.get((crew, id))
@@ -26,9 +26,12 @@ pub fn run_once(
   command: Command,
   now: Moment,
 ) -> Text {
-  // A repeat changes nothing, and gets the reply on its receipt.
+  // A used ID changes nothing. A repeat gets the reply on its receipt, and any other request is
+  // refused, so that it can't be taken to have been done.
   claim if (old state).receipts.row((crew, id)) is some(receipt) {
-    identical(state, old state) and (if receipt.command == command { result == receipt.reply })
+    identical(state, old state)
+      and (if receipt.command == command { result == receipt.reply })
+      and (if receipt.command != command { result == "ERR id_reused" })
   } else {
     state.receipts.row((crew, id)) is some(saved)
       and saved.command == command

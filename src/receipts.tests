@@ -14,6 +14,13 @@ fn check_conversation(seed: Int, length: Int) -> Model {
     earlier = expected.writes[rng.below(expected.writes.size)]
     expect office.send(earlier.crew, earlier.request) == earlier.reply
 
+    // Any crew may use that ID again, for any request.
+    if rng.below(4) == 0 {
+      used_id = earlier.request.words().get(1) else panic("a write has an ID")
+      other = expected.random_write(edit rng, used_id)
+      expect office.send(crew, other) == expected.write(crew, other)
+    }
+
     for container in containers {
       holder = expected.holder(container) else "unknown_container"
       expect office.send(crew, "HOLDER {container}").words().get(1) == holder
@@ -48,4 +55,37 @@ test "a long conversation reaches every ending and every refusal" {
 
   refusals = finished.writes.filter(it => it.reply.starts_with("ERR "))
   expect Set.of(refusals.filter_map(it => it.reply.words().get(1))).size == 12
+}
+
+test "an ID is refused for a request that differs from its first in any word" {
+  requests = [
+    "REGISTER id AKE1",
+    "REGISTER id AKE2",
+    "OPEN id AKE1 warehouse",
+    "OPEN id AKE1 airline",
+    "OPEN id AKE2 airline",
+    "SCAN id 1 AKE1 S1",
+    "SCAN id 1 AKE1 S2",
+    "SCAN id 1 AKE2 S1",
+    "SCAN id 2 AKE1 S1",
+    "CONFIRM id 1",
+    "CONFIRM id 2",
+    "CANCEL id 1",
+    "CANCEL id 2",
+  ]
+  for first in requests {
+    var office = Desk {}
+    office.write("warehouse", "REGISTER", "AKE1")
+    office.write("warehouse", "OPEN", "AKE1 ramp")
+    office.write("warehouse", "SCAN", "1 AKE1 S1")
+    reply = office.send("ramp", first)
+    history = office.send("ramp", "HISTORY AKE1")
+
+    for second in requests {
+      if second != first { expect office.send("ramp", second) == "ERR id_reused" }
+    }
+
+    expect office.send("ramp", first) == reply
+    expect office.send("ramp", "HISTORY AKE1") == history
+  }
 }
