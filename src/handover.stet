@@ -71,6 +71,15 @@ pub fn Handover.outcome(self) -> Outcome? { @ending?.outcome }
 
 pub fn Handover.is_overdue(self, now: Moment) -> Bool { @is_open() and now >= @deadline }
 
+// Whether it agrees with `other` on everything that's settled when a handover is opened.
+pub spec fn Handover.has_terms_of(self, other: Handover) -> Bool {
+  @container == other.container
+    and @sender == other.sender
+    and @receiver == other.receiver
+    and @opened_at == other.opened_at
+    and @deadline == other.deadline
+}
+
 // The word that tells a scanner where the handover stands.
 pub fn Handover.status(self) -> Str {
   if @outcome() is some(outcome) { return outcome.name }
@@ -116,10 +125,7 @@ pub fn Handover.take_step(edit self, crew: Crew, step: Step, now: Moment) {
     @receiver_scan == old @receiver_scan
   }
 
-  claim @container == old @container
-    and @sender == old @sender
-    and @receiver == old @receiver
-    and @deadline == old @deadline
+  claim @has_terms_of(old self)
 
   // A confirmation makes it a transfer, and nothing else does.
   claim if succeeds { (@ending?.outcome == :transferred) == (step is :confirm) }

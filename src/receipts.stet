@@ -1,7 +1,7 @@
 // Makes a write safe to send again. Its reply is saved in the same change as its effects, and is
 // kept for good, since nothing limits how long a scanner can be out of reach.
 import ./commands { Policy }
-import ./handover { Scan }
+import ./handover { Ending, Scan }
 import ./names { ContainerNumber, Crew, HandoverId, RequestId }
 import ./protocol { Command }
 import ./state { Receipt, State }
@@ -38,12 +38,13 @@ pub fn run_once(
       and saved.reply == result
   }
 
-  // Nobody is made answerable for a container except by their own request.
+  // Nobody is made answerable for a container except by their own request, which has to name that
+  // container or its open handover.
   claim if (old state).is_valid() {
     every number: ContainerNumber {
       if state.containers.row(number)?.holder != (old state).containers.row(number)?.holder {
         state.containers.row(number)?.holder == crew
-          and command is :register(_) | :step(_, :confirm)
+          and asks_for_custody(old state, crew, command, number)
       }
     }
   }
@@ -58,15 +59,31 @@ pub fn run_once(
     }
   }
 
-  // A handover keeps its receiver, and a side's scan comes only from that side's own request.
+  // A handover keeps its terms, and a side's scan comes only from that side's own request.
   claim every number: HandoverId {
     if (old state).handovers.row(number) is some(was) {
       state.handovers.row(number) is some(current)
-        and current.receiver == was.receiver
+        and current.has_terms_of(was)
         and (current.sender_scan == was.sender_scan
           or (crew == was.sender and is_scan(command, number, current.sender_scan)))
         and (current.receiver_scan == was.receiver_scan
           or (crew == was.receiver and is_scan(command, number, current.receiver_scan)))
+    }
+  }
+
+  // A handover changes only by a request that names it and is from one of its sides, or by
+  // expiring.
+  claim every number: HandoverId {
+    if (old state).handovers.row(number) is some(was)
+        and state.handovers.row(number) is some(current)
+        and current != was {
+      if now >= was.deadline {
+        current.ending == Ending { outcome: :expired, at: was.deadline }
+      } else {
+        (crew == was.sender or crew == was.receiver)
+          and command is :step(named, _)
+          and named == number
+      }
     }
   }
 
@@ -85,6 +102,26 @@ pub fn run_once(
   reply = commands.run(edit state, policy, crew, command, now) catch refusal { refusal.reply() }
   state.receipts.insert((crew, id), Receipt { command, reply })
   reply
+}
+
+// Whether the command registers this container while it has no holder, or confirms the handover
+// that its holder has opened to this crew.
+spec fn asks_for_custody(
+  state: State,
+  crew: Crew,
+  command: Command,
+  number: ContainerNumber,
+) -> Bool {
+  match command {
+    :register(named) => named == number and state.containers.row(number) is none
+    :step(named, :confirm) => state.containers.row(number) is some(container)
+      and container.open_handover == named
+      and state.handovers.row(named) is some(pending)
+      and pending.container == number
+      and pending.sender == container.holder
+      and pending.receiver == crew
+    else => false
+  }
 }
 
 spec fn is_scan(command: Command, number: HandoverId, recorded: Scan?) -> Bool {
