@@ -4,6 +4,7 @@ import ./commands { Policy }
 import ./handover { Ending, Scan }
 import ./names { ContainerNumber, Crew, HandoverId, RequestId }
 import ./protocol { Command }
+import ./replies
 import ./state { Receipt, State }
 
 // Returns none if the crew hasn't used this ID.
@@ -94,6 +95,40 @@ pub fn run_once(
         and (old state).handovers.row(number) != ended {
       state.containers.row(ended.container)?.holder == ended.receiver
     }
+  }
+
+  spec is_new = (old state).receipts.row((crew, id)) is none
+
+  // A first reply that isn't a refusal says what was done, and that's on record.
+  claim if is_new and not result.starts_with("ERR ") {
+    replies.is_true_ok(result, old state, state, policy, crew, command, now)
+  }
+
+  // A crew first hears "transferred" only if the container has just passed to it from the sender.
+  claim if is_new and (old state).is_valid() and result == "OK transferred" {
+    command is :step(named, :confirm)
+      and (old state).handovers.row(named) is some(pending)
+      and (old state).containers.row(pending.container)?.holder == pending.sender
+      and state.containers.row(pending.container)?.holder == crew
+      and crew != pending.sender
+  }
+
+  // Nobody becomes answerable for a container without being told.
+  claim if (old state).is_valid() {
+    every number: ContainerNumber {
+      if state.containers.row(number)?.holder != (old state).containers.row(number)?.holder {
+        if command is :register(_) { result == "OK" } else { result == "OK transferred" }
+      }
+    }
+  }
+
+  // No crew is led to think that the scans agree when they don't.
+  claim if is_new and result == "OK awaiting_confirmation" {
+    command is :step(named, :scan(scan))
+      and state.handovers.row(named) is some(pending)
+      and scan.container == pending.container
+      and pending.sender_scan == scan
+      and pending.receiver_scan == scan
   }
 
   if reply_to_repeat(state, crew, id, command) is some(reply) { return reply }
