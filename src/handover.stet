@@ -80,6 +80,15 @@ pub spec fn Handover.has_terms_of(self, other: Handover) -> Bool {
     and @deadline == other.deadline
 }
 
+// Whether it's the open handover `was`, with nothing changed except that it has expired.
+pub spec fn Handover.has_expired_from(self, was: Handover) -> Bool {
+  was.ending is none
+    and @ending == Ending { outcome: :expired, at: was.deadline }
+    and @has_terms_of(was)
+    and @sender_scan == was.sender_scan
+    and @receiver_scan == was.receiver_scan
+}
+
 // The word that tells a scanner where the handover stands.
 pub fn Handover.status(self) -> Str {
   if @outcome() is some(outcome) { return outcome.name }

@@ -1,7 +1,7 @@
 // Makes a write safe to send again. Its reply is saved in the same change as its effects, and is
 // kept for good, since nothing limits how long a scanner can be out of reach.
 import ./commands { Policy }
-import ./handover { Ending, Scan }
+import ./handover { Scan }
 import ./names { ContainerNumber, Crew, HandoverId, RequestId }
 import ./protocol { Command }
 import ./replies
@@ -79,7 +79,7 @@ pub fn run_once(
         and state.handovers.row(number) is some(current)
         and current != was {
       if now >= was.deadline {
-        current.ending == Ending { outcome: :expired, at: was.deadline }
+        current.has_expired_from(was)
       } else {
         (crew == was.sender or crew == was.receiver)
           and command is :step(named, _)
@@ -102,6 +102,19 @@ pub fn run_once(
   // A first reply that isn't a refusal says what was done, and that's on record.
   claim if is_new and not result.starts_with("ERR ") {
     replies.is_true_ok(result, old state, state, policy, crew, command, now)
+  }
+
+  // A first refusal gives a reason that's true, so a fair request is never refused.
+  claim if is_new and (old state).is_valid() and result.starts_with("ERR ") {
+    replies.is_true_refusal(result, old state, policy, crew, command, now)
+  }
+
+  // A refused request opens nothing and records nothing, though it may save an expiry.
+  claim if result.starts_with("ERR ") {
+    every number: HandoverId {
+      state.handovers.row(number) == (old state).handovers.row(number)
+        or ((old state).handovers.row(number) is some(was) and now >= was.deadline)
+    }
   }
 
   // A crew first hears "transferred" only if the container has just passed to it from the sender.

@@ -59,3 +59,67 @@ spec fn ok_for(current: Handover) -> Str {
     some(:expired) => "OK expired"
   }
 }
+
+// Whether `reply` is a refusal whose reason is true of `state`. None is true of a fair request.
+pub spec fn is_true_refusal(
+  reply: Str,
+  state: State,
+  policy: Policy,
+  crew: Crew,
+  command: Command,
+  now: Moment,
+) -> Bool {
+  match command {
+    :register(number) =>
+      reply == "ERR already_registered" and state.containers.row(number) is not none
+    :open(number, receiver) => {
+      container = state.containers.row(number) else return reply == "ERR unknown_container"
+      (reply == "ERR not_holder" and crew != container.holder)
+        or (reply == "ERR unknown_crew" and not policy.crews.has(receiver))
+        or (reply == "ERR own_crew" and receiver == crew)
+        or (container.open_handover is some(id)
+          and reply == "ERR already_open {id}"
+          and state.handovers.row(id) is some(pending)
+          and pending.container == number
+          and outcome_at(pending, now) is none)
+    }
+    :step(id, step) => {
+      current = state.handovers.row(id) else return reply == "ERR unknown_handover"
+      if crew != current.sender and crew != current.receiver { return reply == "ERR not_party" }
+      if outcome_at(current, now) is some(outcome) { return reply == refusal_after(outcome) }
+      is_true_refusal_of_step(reply, current, crew, step)
+    }
+  }
+}
+
+spec fn is_true_refusal_of_step(reply: Str, pending: Handover, crew: Crew, step: Step) -> Bool {
+  match step {
+    :scan(_) => reply == "ERR already_scanned"
+      and ((crew == pending.sender and pending.sender_scan is not none)
+        or (crew == pending.receiver and pending.receiver_scan is not none))
+    :confirm if crew != pending.receiver => reply == "ERR not_receiver"
+    :confirm => reply == "ERR scans_missing"
+      and (pending.sender_scan is none or pending.receiver_scan is none)
+    :cancel => false
+  }
+}
+
+// An overdue handover has ended, even if that hasn't been saved yet.
+spec fn outcome_at(current: Handover, now: Moment) -> Outcome? {
+  if current.ending is none and now >= current.deadline {
+    :expired
+  } else {
+    current.ending?.outcome
+  }
+}
+
+spec fn refusal_after(outcome: Outcome) -> Str {
+  match outcome {
+    :transferred => "ERR ended transferred"
+    :seal_mismatch => "ERR ended seal_mismatch"
+    :container_mismatch => "ERR ended container_mismatch"
+    :canceled => "ERR ended canceled"
+    :declined => "ERR ended declined"
+    :expired => "ERR ended expired"
+  }
+}

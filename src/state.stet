@@ -70,14 +70,28 @@ pub State is saved_state.Stored {
   }
 }
 
+// The two tables agree on which handovers are open.
+pub spec fn State.is_valid(self) -> Bool {
+  @open_handovers_are_named() and @named_handovers_are_open()
+}
+
 // Every open handover is from its container's holder, and is the one that the container names. So
 // no container has two.
-pub spec fn State.is_valid(self) -> Bool {
+spec fn State.open_handovers_are_named(self) -> Bool {
   every id: HandoverId {
     if @handovers.row(id) is some(row) and row.ending is none {
       @containers.row(row.container) is some(container)
         and container.holder == row.sender
         and container.open_handover == id
+    }
+  }
+}
+
+// A container that named any other handover could never be handed over again.
+spec fn State.named_handovers_are_open(self) -> Bool {
+  every number: ContainerNumber {
+    if @containers.row(number)?.open_handover is some(id) {
+      @handovers.row(id) is some(row) and row.container == number and row.ending is none
     }
   }
 }
