@@ -14,6 +14,7 @@ import server/saved_state
 import server/saved_state_disk
 import ./commands { Policy, WritesPerHour }
 import ./names { Crew }
+import ./privacy  // so that its claims are proved
 import ./state { database }
 import ./talk
 

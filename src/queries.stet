@@ -8,6 +8,11 @@ import ./state { State }
 const handovers_per_page = 100
 
 pub fn answer(state: State, query: Query) -> Text {
+  // A history shows nothing but its records.
+  claim if query is :history(number, _) and state.containers.row(number) is not none {
+    any history(_, _, _) returned records { result == page(records) }
+  }
+
   match query {
     :holder(number) => {
       container = state.containers.get(number) else return Refusal.unknown_container.reply()
@@ -19,22 +24,31 @@ pub fn answer(state: State, query: Query) -> Text {
     }
     :history(number, before) => {
       if not state.containers.has(number) { return Refusal.unknown_container.reply() }
-      lines = history(state, number, before)
-      var reply = "OK {lines.size}"
-      for line in lines { reply.add("\n{line}") }
-      reply
+      page(history(state, number, before))
     }
   }
 }
 
+fn page(records: [Text]) -> Text {
+  var reply = "OK {records.size}"
+  for record in records { reply.add("\n{record}") }
+  reply
+}
+
 // Returns one page of a container's handovers, newest first.
 fn history(state: State, number: ContainerNumber, before: HandoverId?) -> List<Text> {
+  claim every line in result {
+    any id: HandoverId {
+      state.handovers.row(id) is some(found) and line == describe(id, found)
+    }
+  }
+
   all = state.handovers.all_with_key(it => it.container, number)
   wanted = if before is some(id) { all.before(id) } else { all }
   wanted.reversed().limit(handovers_per_page).to_list().map(((id, found)) => describe(id, found))
 }
 
-fn describe(id: HandoverId, it: Handover) -> Text {
+pub fn describe(id: HandoverId, it: Handover) -> Text {
   ended_at = it.ending.map(ending => "{ending.at}") else "-"
   scans = "{describe_scan(it, it.sender_scan)} {describe_scan(it, it.receiver_scan)}"
   "{id} {it.container} {it.sender} {it.receiver} {it.status()} {it.opened_at} {ended_at} {scans}"

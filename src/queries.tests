@@ -1,4 +1,5 @@
 import ./desk { Desk }
+import ./names { Crew }
 
 fn with_open_handover() -> Desk {
   var office = Desk {}
@@ -17,6 +18,21 @@ test "a handover's scans are shown only once it has ended" {
   office.write("ramp", "SCAN", "1 AKE1 S2")
   expect office.send("ramp", "STATUS 1")
     == "OK 1 AKE1 warehouse ramp seal_mismatch 1970-01-01T00:00:00.000Z 1970-01-01T00:01:30.000Z AKE1/S1 AKE1/S2"
+}
+
+test "neither side's seal is shown while a handover is open, even once both have scanned" {
+  (scanners, status, scans): (List<Crew>, Str, Str) = each(
+    (["warehouse"], "awaiting_scans", "scanned -"),
+    (["ramp"], "awaiting_scans", "- scanned"),
+    (["ramp", "warehouse"], "awaiting_confirmation", "scanned scanned"),
+  )
+  var office = with_open_handover()
+  for crew in scanners { office.write(crew, "SCAN", "1 AKE1 S1") }
+
+  record = "1 AKE1 warehouse ramp {status} 1970-01-01T00:00:00.000Z - {scans}"
+  expect office.send("warehouse", "STATUS 1") == "OK {record}"
+  expect office.send("warehouse", "HISTORY AKE1") == "OK 1\n{record}"
+  expect office.send("warehouse", "HISTORY AKE1 2") == "OK 1\n{record}"
 }
 
 test "a history has just that container's handovers, newest first" {

@@ -1,0 +1,119 @@
+// Proves that no reply gives away a seal while its handover is open, so that one side can't copy
+// the other's scan. Nothing calls this code.
+import ./commands { Policy }
+import ./handover { Handover, Scan }
+import ./names { ContainerNumber, Crew, HandoverId, RequestId, SealNumber }
+import ./protocol { Command, Query }
+import ./queries
+import ./receipts
+import ./state { State }
+
+// Everything about a SCAN but its seal.
+pub data Scanning {
+  crew: Crew,
+  id: RequestId,
+  handover: HandoverId,
+  container: ContainerNumber,
+  at: Moment,
+}
+
+// Returns the state after that request, or none if the handover isn't open then.
+fn after_scan(state: State, policy: Policy, scanning: Scanning, seal: SealNumber) -> State? {
+  Scanning { crew, id, handover: number, container, at } = scanning
+  command = Command.step(number, :scan(Scan { container, seal }))
+  var after = copy state
+  _ = receipts.run_once(edit after, policy, crew, id, command, at)
+  found = try after.handovers.get(number)
+  if found.ending is none { after } else { none }
+}
+
+// Whichever seal was scanned, every HOLDER and STATUS gets the same reply.
+pub fn queries_hide_seal(
+  state: State,
+  policy: Policy,
+  scanning: Scanning,
+  seal: SealNumber,
+  other_seal: SealNumber,
+  query: Query,
+) -> Bool fails nothing {
+  claim result
+
+  // A proof can't compare two walks of a disk table's index, so `records_hide_scans` covers this.
+  if query is :history(_, _) { return true }
+
+  one = after_scan(state, policy, scanning, seal) else return true
+  other = after_scan(state, policy, scanning, other_seal) else return true
+  queries.answer(one, query) == queries.answer(other, query)
+}
+
+// An open handover's record shows which sides have scanned, and nothing of what they scanned.
+// `queries.answer` claims that a HISTORY is made of such records alone.
+pub proof fn records_hide_scans(id: HandoverId, one: Handover, other: Handover) {
+  require differ_only_in_open_scans(one, other)
+
+  claim queries.describe(id, one) == queries.describe(id, other)
+}
+
+// Whichever seals are on record, a write gets the same reply, unless it's a scan that doesn't match
+// one of them. That ends the handover, so there's no second guess.
+pub fn writes_hide_seal(
+  state: State,
+  policy: Policy,
+  number: HandoverId,
+  other: Handover,
+  crew: Crew,
+  id: RequestId,
+  command: Command,
+  now: Moment,
+) -> ProofOnly<Bool> fails nothing {
+  claim result
+
+  one = state.handovers.get(number) else return proof_only(true)
+  reply = reply_with(state, number, one, policy, crew, id, command, now)
+  other_reply = reply_with(state, number, other, policy, crew, id, command, now)
+  spec is_hidden = if differ_only_in_open_scans(one, other) {
+    reply == other_reply or reply == "OK seal_mismatch" or other_reply == "OK seal_mismatch"
+  }
+
+  // The proof is too long unless it takes one kind of command at a time.
+  prove if command is :register(_) { is_hidden }
+  prove if command is :open(_, _) { is_hidden }
+  prove if command is :step(named, _) and named != number { is_hidden }
+  prove if command == :step(number, :cancel) { is_hidden }
+  prove if command == :step(number, :confirm) { is_hidden }
+  prove if command is :step(named, :scan(_)) and named == number and crew == one.sender {
+    is_hidden
+  }
+
+  prove if command is :step(named, :scan(_)) and named == number and crew != one.sender {
+    is_hidden
+  }
+
+  proof_only(is_hidden)
+}
+
+// Returns the reply that the write would get if handover `number` were `row`.
+fn reply_with(
+  state: State,
+  number: HandoverId,
+  row: Handover,
+  policy: Policy,
+  crew: Crew,
+  id: RequestId,
+  command: Command,
+  now: Moment,
+) -> Text {
+  var supposed = copy state
+
+  // allow(lost-edit): only the reply matters
+  supposed.handovers.put(number, row)
+  receipts.run_once(edit supposed, policy, crew, id, command, now)
+}
+
+spec fn differ_only_in_open_scans(one: Handover, other: Handover) -> Bool {
+  one.ending is none
+    and other.ending is none
+    and one.has_terms_of(other)
+    and (one.sender_scan is none) == (other.sender_scan is none)
+    and (one.receiver_scan is none) == (other.receiver_scan is none)
+}
