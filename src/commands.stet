@@ -66,6 +66,25 @@ fn take_step(edit state: State, crew: Crew, id: HandoverId, step: Step, now: Mom
 // A background job calls this at each deadline. The job can run late, so commands call it too.
 // Expiry is saved, and not worked out at each read, so that setting the clock back can't undo it.
 pub fn expire_if_overdue(edit state: State, id: HandoverId, now: Moment) {
+  // It expires this handover if it's overdue, and changes no other.
+  claim every number: HandoverId {
+    if number == id
+        and (old state).handovers.row(id) is some(was)
+        and was.ending is none
+        and now >= was.deadline {
+      state.handovers.row(id) is some(current) and current.has_expired_from(was)
+    } else {
+      state.handovers.row(number) == (old state).handovers.row(number)
+    }
+  }
+
+  // Expiry never moves custody.
+  claim if (old state).is_valid() {
+    every number: ContainerNumber {
+      state.containers.row(number)?.holder == (old state).containers.row(number)?.holder
+    }
+  }
+
   var current = state.handovers.get(id) else return
   if not current.is_overdue(now) { return }
   current.expire()

@@ -13,10 +13,17 @@ import server/listener
 import server/saved_state
 import server/saved_state_disk
 import ./commands { Policy, WritesPerHour }
+import ./handover
 import ./names { Crew }
 import ./privacy  // so that its claims are proved
+import ./receipts
 import ./state { database }
 import ./talk
+
+// The records change only by a scanner's write or by expiry, so no other path escapes their claims.
+claim never uses saved_state.Database.change except [talk.write, expire_handovers]
+claim never uses commands.run except [receipts.run_once]
+claim never uses handover.Handover.take_step except [receipts.run_once]
 
 data Options is cli.Cli {
   listen: net.Address,                       // where scanners connect

@@ -49,6 +49,17 @@ test "a scanner that doesn't sign in first is turned away, and its later lines a
   })
 }
 
+test "a revoked token is refused after a restart, and the crew's other scanner carries on" {
+  with_server(() => {
+    open_and_scan()
+    start(["TOKENS=warehouse:{token("warehouse")},ramp:{token("ramp-spare")}"])
+    expect send("lost", "AUTH {token("ramp")}") == "ERR bad_token"
+    expect ask("ramp-spare", "SCAN scan 1 AKE1 S1") == "OK awaiting_confirmation"
+    expect ask("ramp-spare", "CONFIRM confirm 1") == "OK transferred"
+    expect ask("ramp-spare", "OPEN onward AKE1 airline") == "ERR unknown_crew"
+  })
+}
+
 test "bad arguments leave the connection open, and an unknown command closes it" {
   with_server(() => {
     reply = write_bytes("a", "AUTH {token("ramp")}\r\nHOLDER ake1\nHELLO\nHOLDER AKE1\n", 1s)

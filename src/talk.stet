@@ -7,13 +7,14 @@ import server/config
 import server/listener
 import server/rate
 import server/rules
+import server/saved_state
 import server/store
 import ./commands { Policy }
 import ./names { Crew, RequestId }
 import ./protocol { Command, Query }
 import ./queries
 import ./receipts
-import ./state { database }
+import ./state { State, database }
 
 const max_line_size = 1_024
 const sign_in_timeout = 10s
@@ -30,6 +31,17 @@ pub fn handle_connection(
   tokens: config.Tokens,
   policy: Policy,
 ) {
+  // Nothing is read or written before a sign-in, and each write is in the name of that crew.
+  claim before answer_query(_) { sign_in returned some(_) }
+  claim before write(_, writer, _, _) {
+    last sign_in returned some(signed_in) and signed_in == writer
+  }
+
+  // A write is the one that was just parsed.
+  claim before write(_, _, id, command) {
+    last protocol.parse returned request and request == :write(id, command)
+  }
+
   crew = sign_in(edit connection, tokens) else return
   loop {
     line = next_line(edit connection)
@@ -58,6 +70,12 @@ fn next_line(edit connection: listener.Connection) -> List<u8> {
 
 // Reads the first line, and replies to it. Returns none unless it has a crew's token.
 fn sign_in(edit connection: listener.Connection, tokens: config.Tokens) -> Crew? {
+  claim if succeeds and result is some(signed_in) {
+    last auth_throttle.verify_token_text(_, _, checked) returned :valid(owner)
+      and owner == signed_in
+      and identical(checked, tokens)
+  }
+
   connection.idle_timeout = sign_in_timeout
   line = next_line(edit connection)
   request = protocol.parse(line) catch _ { return turn_away(edit connection, "not_signed_in") }
@@ -84,6 +102,24 @@ fn answer_query(query: Query) -> Text {
 }
 
 fn write(policy: Policy, crew: Crew, id: RequestId, command: Command) -> Text {
+  // It looks up and runs just the request that it was given.
+  claim before receipts.reply_to_repeat(_, by, under, what) {
+    (by, under, what) == (crew, id, command)
+  }
+
+  claim before receipts.run_once(_, _, by, under, what, _) {
+    (by, under, what) == (crew, id, command)
+  }
+
+  // Its reply is from a receipt, or from a change that the store has saved.
+  claim if succeeds and result != "ERR over_quota" {
+    any receipts.reply_to_repeat(_, _, _, _) returned saved { saved == result }
+      or (any receipts.run_once(_, _, _, _, _, _) returned reply { reply == result }
+        and any saved_state.Database<State>.change<Text>(_, _, _) returned saved {
+          saved == result
+        })
+  }
+
   // A repeat needs no change to the store, so it's answered even while nothing can be saved.
   earlier = store.read_state(database.state(), state => {
     receipts.reply_to_repeat(state, crew, id, command)
