@@ -1,9 +1,11 @@
 // These tests run the real main on a simulated network, disk and clock.
+import random
 import tasks
 import server/scenarios {
-  checkpoint, close, day, move_clock, power_loss, send_sigterm, set_disk_fault, start, wait,
+  checkpoint, close, day, kill, move_clock, power_loss, send_sigterm, set_disk_fault, start, wait,
   write_bytes,
 }
+import ./model { Model, pick }
 import ./scanners { ask, send, token }
 
 with scenarios
@@ -340,6 +342,71 @@ test "a crew that's over its quota can still repeat and read, and doesn't hold u
   })
 }
 
+test "a refused write counts toward the quota, and a restart resets the count" {
+  with_server(() => {
+    start(["--listen", "127.0.0.1:8090", "--writes-per-hour", "2"])
+    for id in 1..=2 {
+      expect ask("ramp", "CANCEL {id} 1") == "ERR unknown_handover"
+    }
+
+    expect ask("ramp-spare", "REGISTER 3 AKE1") == "ERR over_quota"
+
+    start(["--listen", "127.0.0.1:8090", "--writes-per-hour", "2"])
+    expect ask("ramp", "REGISTER 3 AKE1") == "OK"
+  })
+}
+
+// ## Against the model
+
+// The model doesn't know how long a scene's steps take. receipts.tests compares the times too.
+fn without_times(reply: Str) -> List<List<Text>> {
+  reply.lines()
+    .map(line => line.split(' ').map(word => if word.has(':') { "time" } else { copy word }))
+}
+
+test "any conversation goes as the model says, through restarts and expiry" (seed: u32) {
+  set_time_limit(120s)
+  with_server(() => {
+    var rng = random.new(seed), expected = Model {}
+    for request in ["REGISTER register AKE1", "OPEN open AKE1 ramp"] {
+      expect ask("warehouse", request) == expected.write("warehouse", request)
+    }
+
+    for count in 0..30 {
+      // About one ID in seven has been used before.
+      crew = pick(edit rng, model.crews)
+      request = expected.random_write(
+        edit rng,
+        "{if rng.below(7) == 0 { rng.below(count + 1) } else { count }}",
+      )
+      expect ask(crew, request) == expected.write(crew, request)
+
+      match rng.below(20) {
+        0 => {
+          kill()
+          start([])
+        }
+        1 => {
+          power_loss()
+          start([])
+        }
+        2 => {
+          move_clock(15m)
+          wait(5s)
+          expected.pass_time(15m)
+        }
+        else => {}
+      }
+
+      earlier = expected.writes[rng.below(expected.writes.size)]
+      expect ask(earlier.crew, earlier.request) == earlier.reply
+
+      query = pick(edit rng, expected.random_queries(edit rng))
+      expect without_times(ask(crew, query)) == without_times(expected.query(query))
+    }
+  })
+}
+
 // ## Failures
 // Each of these runs many times, with a different fault inside `simulate`: a crash, a power loss,
 // a full disk or a failed sync, at each write and sync in turn.
@@ -375,5 +442,63 @@ test "whatever fails, a scanner that repeats its requests opens one handover, an
     expect ask("warehouse", "SCAN scan 1 AKE1 S1") == "OK awaiting_scans"
     expect ask("ramp", "SCAN scan 1 AKE1 S2") == "OK seal_mismatch"
     expect ask("ramp", "HISTORY AKE1").lines().size == 2
+  })
+}
+
+test "whatever fails, a transfer that a query or a repeat has shown is never taken back" {
+  with_server(() => {
+    open_and_scan()
+    (reply, repeat, holder) = simulate(
+      () => tasks.all(
+        () => ask("ramp", "CONFIRM confirm 1", "first"),
+        () => ask("ramp-spare", "CONFIRM confirm 1", "second"),
+        () => ask("airline", "HOLDER AKE1", "watcher"),
+      )
+    )
+
+    power_loss()
+    start([])
+    if reply == "OK transferred" or repeat == "OK transferred" or holder == "OK ramp -" {
+      expect ask("airline", "HOLDER AKE1") == "OK ramp -"
+    }
+  })
+}
+
+test "while a transfer is on its way to a slow disk, nobody is told of it" {
+  with_server(() => {
+    open_and_scan()
+    for (connection, crew) in [("first", "ramp"), ("second", "ramp"), ("watcher", "airline")] {
+      expect send(connection, "AUTH {token(crew)}") == "OK {crew}"
+    }
+
+    set_disk_fault(:slow(3s))
+    for connection in ["first", "second"] {
+      expect write_bytes(connection, "CONFIRM confirm 1\n", 500ms).bytes() == ""
+    }
+
+    expect send("watcher", "HOLDER AKE1") == "OK warehouse 1"
+    for connection in ["first", "second"] {
+      expect write_bytes(connection, "", 10s).bytes() == "OK transferred\n"
+    }
+
+    expect send("watcher", "HOLDER AKE1") == "OK ramp -"
+  })
+}
+
+test "whatever fails, a disagreement that was reported stays on record, and custody stays put" {
+  with_server(() => {
+    open_handover()
+    expect ask("warehouse", "SCAN scan 1 AKE1 S1") == "OK awaiting_scans"
+    reply = simulate(() => ask("ramp", "SCAN scan 1 AKE1 S2"))
+
+    power_loss()
+    start([])
+    status = ask("airline", "STATUS 1")
+    was_saved = status.contains(" seal_mismatch ") and status.ends_with(" AKE1/S1 AKE1/S2")
+    was_dropped = status.contains(" awaiting_scans ") and status.ends_with(" scanned -")
+    expect was_saved or (was_dropped and (reply == "" or reply == "ERR try_again"))
+
+    expect ask("ramp", "SCAN scan 1 AKE1 S2") == "OK seal_mismatch"
+    expect ask("airline", "HOLDER AKE1") == "OK warehouse -"
   })
 }
