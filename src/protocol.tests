@@ -14,8 +14,35 @@ test "a malformed argument is refused" {
     "SCAN 1 1 AKE1",
     "SCAN 1 1 AKE1 S 1",
     "SCAN 1 1 AKE1 Sé",
+    "SCAN 1 1 AKE1 {"S".repeat(65)}",
     "CONFIRM 1 -1",
     "CANCEL 1 9223372036854775808",
   )
   expect parse(line) fails :bad_arguments
+}
+
+test "a write that's spelled as README.md says is read back exactly" (
+  id: RequestId,
+  command: Command,
+) {
+  line = match command {
+    :register(container) => "REGISTER {id} {container}"
+    :open(container, receiver) => "OPEN {id} {container} {receiver}"
+    :step(number, :scan(scan)) => "SCAN {id} {number} {scan.container} {scan.seal}"
+    :step(number, :confirm) => "CONFIRM {id} {number}"
+    :step(number, :cancel) => "CANCEL {id} {number}"
+  }
+
+  if command is :step(number, _) and Int(number) < 0 {
+    expect parse(line) fails :bad_arguments
+  } else {
+    expect parse(line) == :write(id, command)
+  }
+}
+
+// If parsing tidied a seal or an ID, two that differ could be taken for the same.
+test "a seal and an ID keep their case, their leading zeros and their last character" {
+  word: Text = each("s1", "S1", "001", "S-1", "{"S".repeat(63)}1")
+  expect parse("SCAN {word} 1 AKE1 {word}")
+    == :write(word, :step(HandoverId(1), :scan(Scan { container: "AKE1", seal: word })))
 }

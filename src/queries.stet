@@ -3,11 +3,27 @@ import ./handover { Handover, Scan }
 import ./names { ContainerNumber, HandoverId }
 import ./protocol { Query }
 import ./refusal { Refusal }
-import ./state { State }
+import ./state { Container, State }
 
 const handovers_per_page = 100
 
 pub fn answer(state: State, query: Query) -> Text {
+  // HOLDER and STATUS say what's on record for the container or handover that was asked about.
+  claim if query is :holder(number) {
+    match state.containers.row(number) {
+      none => result == "ERR unknown_container"
+      some(Container { holder, open_handover: none }) => result == "OK {holder} -"
+      some(Container { holder, open_handover: some(id) }) => result == "OK {holder} {id}"
+    }
+  }
+
+  claim if query is :status(id) {
+    match state.handovers.row(id) {
+      none => result == "ERR unknown_handover"
+      some(found) => result == "OK {describe(id, found)}"
+    }
+  }
+
   // A history shows nothing but its records.
   claim if query is :history(number, _) and state.containers.row(number) is not none {
     any history(_, _, _) returned records { result == page(records) }
