@@ -22,8 +22,10 @@ import ./talk
 
 // The records change only by a scanner's write or by expiry, so no other path escapes their claims.
 claim never uses saved_state.Database.change except [talk.write, expire_handovers]
+claim never uses receipts.run_once except [talk.write]
 claim never uses commands.run except [receipts.run_once]
 claim never uses handover.Handover.take_step except [receipts.run_once]
+claim never uses handover.Handover.expire except [commands.expire_if_overdue]
 
 data Options is cli.Cli {
   listen: net.Address,                       // where scanners connect
