@@ -9,6 +9,9 @@
   unpacked and sealed again. Only the two scans of one handover are compared.
 - **What if a holder can't hand over,** because its crew no longer exists? Nobody can override
   custody. The operator has to give that crew's name a token again.
+- **Should every ended handover show its seals?** Here it does, to any crew. So a side can copy a
+  seal from the container's last handover without looking at it, or cancel a handover to read the
+  other side's and then use it in the next. The canceled one stays in the history.
 
 ## Rules that must always hold
 1. Every registered container has exactly one holder, at every moment.
@@ -20,6 +23,9 @@
    it was and whoever holds the container now.
 6. How a handover ended is never rewritten.
 7. What the server has told me stays true through a crash or a power failure.
+8. A first reply says what really happened. A different request under a used ID is refused.
+9. While a handover is open, no reply tells me what the other side scanned for it, except whether my
+   one scan matches.
 
 ## Other rules
 - Custody belongs to a crew, so any of its scanners can carry on with a handover that another began.

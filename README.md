@@ -92,25 +92,66 @@ The errors below are never kept as an id's reply.
 | `not_signed_in`, `bad_token`, `unknown_command`, `too_long` | Nothing was done, and the connection is closed |
 
 ## What's proved
-These hold for every request that the server applies to its records.
-- A registered container always has one holder. That changes only when its open handover ends as a
-  transfer from the holder to the named receiver, by that receiver's own `CONFIRM`. A transfer that's
-  recorded has moved custody.
+These hold for every write that the server applies to its records, starting from empty ones.
+
+**Custody**
+- A registered container always has one holder. Its first is the crew whose `REGISTER` named it. That
+  changes only when its open handover ends as a transfer from the holder to the named receiver, by
+  that receiver's own `CONFIRM` of that handover. A transfer that's recorded has moved custody.
 - In a transfer, both sides scanned the handover's container and the same seal, and the receiver
   confirmed before the deadline. A side's scan comes only from its own `SCAN`.
 - If the two sides' recorded scans of the container have different seals, the handover has ended as
   `seal_mismatch`.
 - Only the holder can open a handover, and a container never has two that are open.
-- A repeat changes nothing, and gets the reply that was saved with the original. Saved replies and
-  ended handovers are never changed or removed.
+- A handover changes only by a request from one of its sides that names it, or by expiring. Its
+  container, its crews and its deadline never change.
+- Expiry ends only a handover that's overdue, and never moves custody.
 
-The proofs take the store library's word for what it saves and reads. The rest is only tested: signing
-in, parsing, that fair requests are accepted, the wording of replies, the three queries, how long a
-handover is given and that it then expires, the quota, races between scanners, and that replies stay
-true through crashes, power failures and a full disk.
+**Replies**
+- A repeat changes nothing, and gets the reply that was saved with the original. Any other request
+  with that id changes nothing, and gets `ERR id_reused`. Saved replies and ended handovers are never
+  changed or removed.
+- A first `OK` is true: the container is registered, the handover with that number is open, or the
+  scan, confirmation or cancellation is on record and the status is the handover's.
+- A first reply is `OK transferred` exactly when custody has just passed to that crew by a handover,
+  and it's `OK awaiting_confirmation` only if both sides' scans agree with the one just sent.
+- A first refusal is one from the first table of errors, and its reason is true, so a fair request
+  isn't refused. It changes no holder or handover, except that it may save an expiry.
+- `HOLDER` gives the holder and the open handover that are on record. `STATUS` is built from the
+  handover that it names, and a `HISTORY` from nothing but stored handovers' records.
+
+**Hidden seals**
+- While a handover is open, its record doesn't depend on what was scanned, and nor does the reply to
+  any `HOLDER` or `STATUS`.
+- The reply to a write doesn't depend on the seals in an open handover either, except that a side's
+  one scan is told whether it matches.
+
+**Sessions**
+- A connection runs no query or write until a token has been accepted. Each write is the one that
+  was parsed, and is in the name of that token's crew.
+- Unless it's `over_quota` or `try_again`, a write's reply comes from a saved reply, or from a change
+  that the store has reported as saved.
+
+### Where the proofs stop
+They take the libraries' word for what the store saves and reads, and for whose token is whose. They
+say nothing of a request that panics, which gets no `OK` and saves nothing, or of how long a reply
+takes. They end before a reply is written to the connection.
+
+**Also checked at run time,** on every change to the store: a holder changes only by a transfer, only
+the holder opens a handover, and ended handovers and saved replies are never changed. That containers
+and handovers agree on which are open is proved of every change, but isn't checked in the records
+that the server finds when it starts.
+
+**Only tested:** reading and parsing lines, the settings, timeouts and the quota; that a record shows
+the right fields; which handovers a `HISTORY` finds, and their order; which reason is given if several
+are true; that the server uses the right time, and expires a handover by itself; races between
+scanners; and that replies stay true through crashes, power failures and a full disk. The replies in
+random conversations are compared with a plain model's, word for word. So are the whole server's,
+apart from their times.
 
 ## The code
 In src/, main.stet starts the server and talk.stet handles each connection, with protocol.stet to
 parse its lines. A write goes through receipts.stet, which catches repeats, to commands.stet, and a
 read goes to queries.stet. handover.stet has the rules for one handover, and state.stet has the
-tables and the rules for every change to them.
+tables and the rules for every change to them. replies.stet and privacy.stet are only for proofs, and
+model.tests is the plain model.
