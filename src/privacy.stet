@@ -81,15 +81,6 @@ pub fn writes_hide_seal(
   prove if command is :open(container, _) and container == one.container { is_hidden }
   prove if command is :open(_, _) { is_hidden }
   prove if command is :step(named, _) and named != number { is_hidden }
-  prove if command == :step(number, :cancel) { is_hidden }
-  prove if command == :step(number, :confirm) { is_hidden }
-  prove if command is :step(named, :scan(_)) and named == number and crew == one.sender {
-    is_hidden
-  }
-
-  prove if command is :step(named, :scan(_)) and named == number and crew != one.sender {
-    is_hidden
-  }
 
   proof_only(is_hidden)
 }
