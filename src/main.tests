@@ -356,6 +356,29 @@ test "a refused write counts toward the quota, and a restart resets the count" {
   })
 }
 
+test "a repeat that races its original gets the same reply, even if that uses up the quota" {
+  with_server(() => {
+    start(["--listen", "127.0.0.1:8090", "--writes-per-hour", "1"])
+    replies = simulate(only: [], () => {
+      tasks.map(["old", "new"], connection => ask("ramp", "REGISTER 1 AKE1", connection))
+    })
+
+    expect replies == ["OK", "OK"]
+  })
+}
+
+test "a scanner that keeps trying while the disk is full doesn't use up its crew's quota" {
+  with_server(() => {
+    start(["--listen", "127.0.0.1:8090", "--writes-per-hour", "2"])
+    set_disk_fault(:full)
+    for _ in 0..2 { expect ask("ramp", "REGISTER 1 AKE1") == "ERR try_again" }
+
+    set_disk_fault(:ok)
+    wait(1m)
+    expect ask("ramp", "REGISTER 1 AKE1") == "OK"
+  })
+}
+
 // ## Against the model
 
 // The model doesn't know how long a scene's steps take. receipts.tests compares the times too.
