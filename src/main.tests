@@ -2,8 +2,8 @@
 import random
 import tasks
 import server/scenarios {
-  checkpoint, close, day, kill, move_clock, power_loss, send_sigterm, set_disk_fault, start, wait,
-  write_bytes,
+  DiskFault, checkpoint, close, day, kill, move_clock, power_loss, send_sigterm, set_disk_fault,
+  start, wait, write_bytes,
 }
 import ./model { Model, pick }
 import ./scanners { ask, send, token }
@@ -376,6 +376,59 @@ test "a scanner that keeps trying while the disk is full doesn't use up its crew
     set_disk_fault(:ok)
     wait(1m)
     expect ask("ramp", "REGISTER 1 AKE1") == "OK"
+  })
+}
+
+// The ramp crew registers these containers at once, each on a connection of its own. The number is
+// also the request's ID, so one that comes twice is a repeat.
+fn register_at_once(numbers: [Int]) -> List<Text> {
+  tasks.map_index(numbers.size, index => {
+    ask("ramp", "REGISTER {numbers[index]} AKE{numbers[index]}", "scanner {index}")
+  })
+}
+
+// Returns the numbers below `end` that `register_at_once` has saved.
+fn registered(end: Size) -> List<Int> {
+  List
+    .filled_by(end, number => number)
+    .filter(number => ask("airline", "HOLDER AKE{number}") == "OK ramp -")
+}
+
+test "a crew gets exactly its quota of saved writes, however they race, repeat or fail" (
+  seed: u32,
+) {
+  set_time_limit(120s)
+  with_server(() => {
+    var rng = random.new(seed)
+    quota = 1 + rng.below(5)
+    start(["--listen", "127.0.0.1:8090", "--writes-per-hour", "{quota}"])
+    for _ in 0..3 {
+      numbers = List.filled_by(1 + rng.below(4), _ => rng.below(5))
+      fault = [DiskFault.ok, :slow(500ms), :full][rng.below(3)]
+      set_disk_fault(fault, optional: true)
+      replies = register_at_once(numbers)
+      set_disk_fault(:ok)
+      wait(10s)
+
+      saved = registered(5)
+      expect saved.size <= quota
+      for index, number in numbers {
+        expected = if saved.has(number) {
+          "OK"
+        } else if saved.size < quota and fault is :full {
+          "ERR try_again"
+        } else {
+          expect saved.size == quota
+          "ERR over_quota"
+        }
+
+        expect replies[index] == expected
+      }
+    }
+
+    // All the rest of the quota is still there.
+    used = registered(5).size
+    expect register_at_once([5, 6, 7, 8, 9, 10]).count(reply => reply == "OK") == quota - used
   })
 }
 
