@@ -36,5 +36,6 @@
 - A deadline goes by the server's clock, keeps running while the server is down, and isn't extended
   by a scan. Setting the clock back doesn't reopen a handover that has expired.
 - A line that's cut off by a dropped connection isn't run.
-- A refused write counts toward the crew's quota. A restart resets the count.
+- A write counts toward the crew's quota once, when its reply is saved, even if that's a refusal. A
+  repeat or a `try_again` doesn't count. A restart resets the count.
 - A container can't be removed or renumbered.

@@ -2,12 +2,14 @@
 // read sees only what's on disk.
 import error
 import net
+import tasks
 import server/auth_throttle
 import server/config
 import server/listener
 import server/rate
 import server/rules
 import server/saved_state
+import server/slots
 import server/store
 import ./commands { Policy }
 import ./names { Crew, RequestId }
@@ -112,29 +114,47 @@ fn write(policy: Policy, crew: Crew, id: RequestId, command: Command) -> Text {
   }
 
   // Its reply is from a receipt, or from a change that the store has saved.
-  claim if succeeds and result != "ERR over_quota" {
+  claim if succeeds and result != "ERR over_quota" and result != "ERR try_again" {
     any receipts.reply_to_repeat(_, _, _, _) returned saved { saved == result }
       or (any receipts.run_once(_, _, _, _, _, _) returned reply { reply == result }
-        and any saved_state.Database<State>.change<Text>(_, _, _) returned saved {
-          saved == result
+        and any saved_state.Database<State>.change<(Text, Bool)>(_, _, _) returned saved {
+          saved.0 == result
         })
   }
 
   // A repeat needs no change to the store, so it's answered even while nothing can be saved.
-  earlier = store.read_state(database.state(), state => {
-    receipts.reply_to_repeat(state, crew, id, command)
-  })
-
-  if earlier is some(reply) { return reply }
+  if look_up_repeat(crew, id, command) is some(reply) { return reply }
 
   // Every write leaves a receipt, so a scanner that's stuck in a loop could fill everyone's disk.
+  // Only a new receipt counts, which isn't known until it's saved. So a crew may have only as many
+  // writes under way as are left in its quota, and the rest wait to see how those end.
   quota = rate.Rate { name: "writes", n: policy.writes_per_hour, per: 1h }
-  if not rate.spend(quota, crew, 1) { return "ERR over_quota" }
+  answered = slots.run_when_free("quota {crew}", () => writes_left(quota, crew), forever, () => {
+    // The original may still be on its way to the disk, so run_once looks again.
+    (reply, is_new) = database.change(rules.no_caller(), (state, tx) => {
+      was_used = state.receipts.has((crew, id))
+      (receipts.run_once(edit state, policy, crew, id, command, tx.now), not was_used)
+    })
 
-  // The original may still be on its way to the disk, so run_once looks again.
-  database.change(rules.no_caller(), (state, tx) => {
-    receipts.run_once(edit state, policy, crew, id, command, tx.now)
+    if is_new { _ = rate.spend(quota, crew, 1) }  // The slot has kept room for it.
+    reply
   })
+
+  if answered is some(reply) { return reply }
+  if tasks.is_canceled() { return "ERR try_again" }
+
+  // It may be this request's own original that has just used up the quota.
+  look_up_repeat(crew, id, command) else "ERR over_quota"
+}
+
+fn look_up_repeat(crew: Crew, id: RequestId, command: Command) -> Text? {
+  store.read_state(database.state(), state => receipts.reply_to_repeat(state, crew, id, command))
+}
+
+// Returns none once the quota is used up.
+fn writes_left(quota: rate.Rate, crew: Crew) -> Int? {
+  left = rate.remaining(quota, crew).n
+  if left > 0 { left } else { none }
 }
 
 // A write that fails may still have been saved. The scanner finds out by sending it again.
