@@ -82,6 +82,13 @@ test "a silent scanner is dropped after ten seconds, or five minutes once it has
   })
 }
 
+test "a stranger can't outstay the ten seconds by sending its first line slowly" {
+  with_server(() => {
+    expect not write_bytes("stranger", "AU", 6s).is_closed()
+    expect write_bytes("stranger", "TH", 6s).is_closed()
+  })
+}
+
 test "a shutdown doesn't wait for an idle scanner" {
   with_server(() => {
     expect send("a", "AUTH {token("ramp")}") == "OK ramp"
