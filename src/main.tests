@@ -89,6 +89,28 @@ test "a stranger can't outstay the ten seconds by sending its first line slowly"
   })
 }
 
+test "a sign-in counts only if all of it arrives in ten seconds, however it's split" (seed: u32) {
+  with_server(() => {
+    var rng = random.new(seed), waited = 0s
+
+    // No sum of these pauses is within a second of the limit.
+    for piece in ["", "AU", "TH ", token("ramp")] {
+      pause = [10ms, 4s, 8s][rng.below(3)]
+      waited += pause
+      reply = write_bytes("slow", piece, pause)
+      expect reply.bytes() == ""
+      expect reply.is_closed() == (waited > 10s)
+      if reply.is_closed() { return }
+    }
+
+    expect send("slow", "") == "OK ramp"
+
+    // The limit ends with the sign-in.
+    wait(20s)
+    expect send("slow", "HOLDER AKE1") == "ERR unknown_container"
+  })
+}
+
 test "a shutdown doesn't wait for an idle scanner" {
   with_server(() => {
     expect send("a", "AUTH {token("ramp")}") == "OK ramp"
