@@ -78,8 +78,7 @@ fn sign_in(edit connection: listener.Connection, tokens: config.Tokens) -> Crew?
       and identical(checked, tokens)
   }
 
-  connection.idle_timeout = sign_in_timeout
-  line = next_line(edit connection)
+  line = tasks.limit_waits(sign_in_timeout, () => next_line(edit connection))
   request = protocol.parse(line) catch _ { return turn_away(edit connection, "not_signed_in") }
   :sign_in(token) = request else return turn_away(edit connection, "not_signed_in")
   match auth_throttle.verify_token_text(connection.socket, token, tokens) {
@@ -87,7 +86,6 @@ fn sign_in(edit connection: listener.Connection, tokens: config.Tokens) -> Crew?
     :try_later => turn_away(edit connection, "try_again")
     :valid(name) => {
       crew = Crew.of(name) else panic("main has checked the crews' names")
-      connection.idle_timeout = options.idle_timeout
       connection.send("OK {crew}\n")
       crew
     }
