@@ -111,6 +111,19 @@ test "a sign-in counts only if all of it arrives in ten seconds, however it's sp
   })
 }
 
+test "a scanner that sends a backlog at once gets each reply without waiting for later writes" {
+  with_server(() => {
+    open_and_scan()
+    expect send("a", "AUTH {token("ramp")}") == "OK ramp"
+
+    set_disk_fault(:slow(1s))
+    backlog = "CONFIRM confirm 1\nREGISTER 2 AKE2\nREGISTER 3 AKE2\n"
+    expect write_bytes("a", backlog, 10s).bytes() == "OK transferred\n"
+    expect write_bytes("a", "", 10s).bytes() == "OK\n"
+    expect write_bytes("a", "", 10s).bytes() == "ERR already_registered\n"
+  })
+}
+
 test "a shutdown doesn't wait for an idle scanner" {
   with_server(() => {
     expect send("a", "AUTH {token("ramp")}") == "OK ramp"
