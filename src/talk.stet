@@ -58,7 +58,10 @@ pub fn handle_connection(
     reply: Text = match request {
       :sign_in(_) => "ERR already_signed_in"
       :query(query) => answer_query(query) catch e { report_failure(e) }
-      :write(id, command) => write(policy, crew, id, command) catch e { report_failure(e) }
+      :write(id, command) => {
+        connection.flush()  // Earlier replies mustn't wait for the disk to save this one.
+        write(policy, crew, id, command) catch e { report_failure(e) }
+      }
     }
 
     connection.send("{reply}\n")
