@@ -102,9 +102,12 @@ These hold for every write that the server applies to its records, starting from
   confirmed before the deadline. A side's scan comes only from its own `SCAN`.
 - If the two sides' recorded scans of the container have different seals, the handover has ended as
   `seal_mismatch`.
-- Only the holder can open a handover, and a container never has two that are open.
+- Only the holder can open a handover, to a crew that the server knows, and a container never has two
+  that are open.
 - A handover changes only by a request from one of its sides that names it, or by expiring. Its
   container, its crews and its deadline never change.
+- A handover that ends before its deadline is recorded with the true cause and time: the receiver's
+  confirmation, a scan that disagreed, or a `CANCEL` from the side that the status names.
 - Expiry ends only a handover that's overdue, and never moves custody.
 
 **Replies**

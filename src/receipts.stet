@@ -1,7 +1,7 @@
 // Makes a write safe to send again. Its reply is saved in the same change as its effects, and is
 // kept for good, since nothing limits how long a scanner can be out of reach.
 import ./commands { Policy }
-import ./handover { Scan }
+import ./handover { Handover, Outcome, Scan, Step }
 import ./names { ContainerNumber, Crew, HandoverId, RequestId }
 import ./protocol { Command }
 import ./replies
@@ -88,6 +88,17 @@ pub fn run_once(
     }
   }
 
+  // A handover that ends before its deadline is recorded with the true cause and time, so no crew
+  // is blamed for an ending that it had no part in.
+  claim every number: HandoverId {
+    if (old state).handovers.row(number) is some(was)
+        and was.ending is none
+        and now < was.deadline
+        and state.handovers.row(number)?.ending is some(ending) {
+      ending.at == now and command is :step(_, step) and can_cause(was, crew, step, ending.outcome)
+    }
+  }
+
   // A transfer that's on record has moved custody.
   claim every number: HandoverId {
     if state.handovers.row(number) is some(ended)
@@ -169,6 +180,16 @@ spec fn asks_for_custody(
       and pending.sender == container.holder
       and pending.receiver == crew
     else => false
+  }
+}
+
+spec fn can_cause(pending: Handover, crew: Crew, step: Step, outcome: Outcome) -> Bool {
+  match outcome {
+    :transferred => step is :confirm and crew == pending.receiver
+    :seal_mismatch | :container_mismatch => step is :scan(_)
+    :canceled => step is :cancel and crew == pending.sender
+    :declined => step is :cancel and crew == pending.receiver
+    :expired => false
   }
 }
 

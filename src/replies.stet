@@ -27,6 +27,7 @@ pub spec fn is_true_ok(
       and opened.container == number
       and opened.sender == crew
       and opened.receiver == receiver
+      and policy.crews.has(receiver)
       and opened.opened_at == now
       and opened.deadline == now + policy.expire_after
       and opened.ending is none
