@@ -130,8 +130,8 @@ These hold for every write that the server applies to its records, starting from
   one scan is told whether it matches.
 
 **Sessions**
-- A connection runs no query or write until a token has been accepted. Each write is the one that
-  was parsed, and is in the name of that token's crew.
+- A connection runs no query or write until a token has been accepted. Each is the one that was
+  parsed, and a write is in the name of that token's crew.
 - Unless it's `over_quota` or `try_again`, a write's reply comes from a saved reply, or from a change
   that the store has reported as saved.
 

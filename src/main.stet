@@ -12,10 +12,12 @@ import server/jobs
 import server/listener
 import server/saved_state
 import server/saved_state_disk
+import server/store
 import ./commands { Policy, WritesPerHour }
 import ./handover
 import ./names { Crew }
 import ./privacy  // so that its claims are proved
+import ./queries
 import ./receipts
 import ./state { database }
 import ./talk
@@ -26,6 +28,10 @@ claim never uses receipts.run_once except [talk.write]
 claim never uses commands.run except [receipts.run_once]
 claim never uses handover.Handover.take_step except [receipts.run_once]
 claim never uses handover.Handover.expire except [commands.expire_if_overdue]
+
+// They're read only by the functions that need a sign-in.
+claim never uses queries.answer except [talk.answer_query]
+claim never uses store.read_state except [talk.answer_query, talk.write]
 
 data Options is cli.Cli {
   listen: net.Address,                       // where scanners connect

@@ -39,7 +39,11 @@ pub fn handle_connection(
     last sign_in returned some(signed_in) and signed_in == writer
   }
 
-  // A write is the one that was just parsed.
+  // A query or a write is the one that was just parsed.
+  claim before answer_query(query) {
+    last protocol.parse returned request and request == :query(query)
+  }
+
   claim before write(_, _, id, command) {
     last protocol.parse returned request and request == :write(id, command)
   }
@@ -101,6 +105,8 @@ fn turn_away(edit connection: listener.Connection, reason: Str) -> Crew? {
 }
 
 fn answer_query(query: Query) -> Text {
+  claim before queries.answer(_, asked) { asked == query }
+
   store.read_state(database.state(), state => queries.answer(state, query))
 }
 
