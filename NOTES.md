@@ -11,7 +11,11 @@
   custody. The operator has to give that crew's name a token again.
 - **Should every ended handover show its seals?** Here it does, to any crew. So a side can copy a
   seal from the container's last handover without looking at it, or cancel a handover to read the
-  other side's and then use it in the next. The canceled one stays in the history.
+  other side's and then use it in the next. The canceled one stays in the history. The
+  alternative is to show only a disagreement's seals, and only to its two sides.
+- **When the server is full, may a stranger push out a scanner?** Here any new connection, even one
+  with no token, can take the place of a scanner that's been silent for 5 seconds, which then has to
+  reconnect. If scanners kept their places, ones that had vanished could fill the server for 5 minutes.
 
 ## Rules that must always hold
 1. Every registered container has exactly one holder, at every moment.
@@ -35,7 +39,10 @@
   deadline, though a query may still show it as open until the server has saved the expiry.
 - A deadline goes by the server's clock, keeps running while the server is down, and isn't extended
   by a scan. Setting the clock back doesn't reopen a handover that has expired.
-- A line that's cut off by a dropped connection isn't run.
+- A line that's cut off by a dropped connection isn't run. Nor is one that takes over 30 seconds to
+  arrive, which closes the connection.
+- An empty line is an unknown command, so it closes the connection.
+- A reply that's ready doesn't wait for a later write on its connection to be saved.
 - A write counts toward the crew's quota once, when its reply is saved, even if that's a refusal. A
   repeat or a `try_again` doesn't count. A restart resets the count.
 - A container can't be removed or renumbered.

@@ -128,6 +128,8 @@ These hold for every write that the server applies to its records, starting from
   any `HOLDER` or `STATUS`.
 - The reply to a write doesn't depend on the seals in an open handover either, except that a side's
   one scan is told whether it matches.
+- This doesn't show that a crew looked at the seal. Either side can end a handover, read the other's
+  seal in its record, and send that in the next one.
 
 **Sessions**
 - A connection runs no query or write until a token has been accepted. Each is the one that was
