@@ -159,6 +159,16 @@ pub fn run_once(
 
   // A refusal gets a receipt too, or a late repeat could succeed once things have changed.
   reply = commands.run(edit state, policy, crew, command, now) catch refusal { refusal.reply() }
+
+  // The proof is steadier if it takes one kind of command at a time.
+  spec is_true = if (old state).is_valid() and reply.starts_with("ERR ") {
+    replies.is_true_refusal(reply, old state, policy, crew, command, now)
+  }
+
+  prove if command is :register(_) { is_true }
+  prove if command is :open(_, _) { is_true }
+  prove if command is :step(_, _) { is_true }
+
   state.receipts.insert((crew, id), Receipt { command, reply })
   reply
 }
