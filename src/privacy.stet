@@ -80,6 +80,8 @@ pub fn writes_hide_seal(
   prove if command is :open(_, _) and now < one.deadline { is_hidden }
   prove if command is :open(container, _) and container == one.container { is_hidden }
   prove if command is :open(_, _) { is_hidden }
+
+  // A step in another handover never reads this one.
   prove if command is :step(named, _) and named != number { is_hidden }
 
   proof_only(is_hidden)

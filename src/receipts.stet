@@ -166,7 +166,7 @@ pub fn run_once(
   }
 
   prove if command is :register(_) { is_true }
-  prove if command is :open(_, _) { is_true }
+  prove if command is :open(_, _) { is_true }  // `already_open` needs the state to be valid.
   prove if command is :step(_, _) { is_true }
 
   state.receipts.insert((crew, id), Receipt { command, reply })
