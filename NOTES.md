@@ -1,21 +1,7 @@
 # Notes
 
 ## Open questions
-- **How does a container get its first holder?** The spec doesn't say. Here any signed-in crew may
-  register a container that the server doesn't know, and becomes its holder.
-- **Is the receiver's scan also its confirmation?** Here it isn't. The receiver confirms in a
-  request of its own, once both scans are in, so no crew becomes answerable without asking to.
-- **Should a seal be compared with the previous handover's?** Here it isn't, since containers are
-  unpacked and sealed again. Only the two scans of one handover are compared.
-- **What if a holder can't hand over,** because its crew no longer exists? Nobody can override
-  custody. The operator has to give that crew's name a token again.
-- **Should every ended handover show its seals?** Here it does, to any crew. So a side can copy a
-  seal from the container's last handover without looking at it, or cancel a handover to read the
-  other side's and then use it in the next. The canceled one stays in the history. The
-  alternative is to show only a disagreement's seals, and only to its two sides.
-- **When the server is full, may a stranger push out a scanner?** Here any new connection, even one
-  with no token, can take the place of a scanner that's been silent for 5 seconds, which then has to
-  reconnect. If scanners kept their places, ones that had vanished could fill the server for 5 minutes.
+None.
 
 ## Rules that must always hold
 1. Every registered container has exactly one holder, at every moment.
@@ -30,8 +16,27 @@
 8. A first reply says what really happened. A different request under a used ID is refused.
 9. While a handover is open, no reply tells me what the other side scanned for it, except whether my
    one scan matches.
+10. A container that has a seal on record changes hands only under that seal.
+11. Once a container has a seal on record, only its holder's own `RESEAL` changes it, and never
+    during a handover.
+12. An entry in a log of seals is never changed or removed, and a repeat never adds one.
 
 ## Other rules
+- Nobody can override custody. If a holder's crew no longer exists, the operator has to give its name
+  a token again.
+- When the server is full, any new connection, even one with no token, can take the place of a scanner
+  that's been silent for 5 seconds, which then has to reconnect.
+- A container's first transfer puts the agreed seal on record, in the sender's name, unless it has one
+  already. Handovers add no other entries to its log.
+- Only the second scan is compared with the seal on record, and only if the two scans agree. If that
+  seal is another, the handover ends as `seal_changed`, and custody stays.
+- A `RESEAL` is refused for the first that's true of `unknown_container`, `not_holder`, `already_open`
+  and `same_seal`. An earlier seal, or another container's, is allowed.
+- A handover that has reached its deadline doesn't block a `RESEAL`, which saves its expiry.
+- An entry names the container's latest handover, however that ended, even one from before seals were
+  followed. Its time is the server's clock, so only the entries' numbers give their order for certain.
+- A container from before seals were followed has none on record until its next transfer or `RESEAL`.
+- `RESEAL` and `SEALS` don't slow down as a container's log or history grows.
 - Custody belongs to a crew, so any of its scanners can carry on with a handover that another began.
 - A scan of the wrong container ends the handover even if it was a slip. The holder opens a new one.
 - Seals are compared exactly, so case and leading zeros matter.
