@@ -52,6 +52,7 @@ session that's silent for 5 minutes is closed, or sooner if the server is full.
 | `HOLDER container` | any crew | the holder, and the open handover's number or `-` |
 | `STATUS handover` | any crew | a record |
 | `HISTORY container [before]` | any crew | a count, and then a line for each record |
+| `SEALS container [before]` | any crew | a count, and then a line for each entry |
 
 A container's number is 1 to 32 of `A-Z 0-9`, and a crew's name is 1 to 64 of `a-z 0-9 - _`. A seal
 or an id is 1 to 64 visible ASCII characters.
@@ -64,6 +65,12 @@ or an id is 1 to 64 visible ASCII characters.
 receiver-scan`, with times in RFC 3339 and `-` for what hasn't happened. A scan reads `scanned` while
 the handover is open, and `container/seal` afterward. `HISTORY` gives the newest 100. For the next
 page, pass the last number that you got.
+
+**Seals.** Each container has a log of seals, with entries numbered from 1, and the newest gives its
+seal on record. When a container with none is transferred, the agreed seal becomes entry 1, in the
+sender's name, with the reason `transfer`. An entry is `number seal crew reason time handover`, where
+`handover` is the container's latest at that time, or `-`. `SEALS` gives the newest 100, and has pages
+as `HISTORY` does.
 
 **Repeats.** The scanner chooses an `id` for each write, which no scanner of its crew has used, such
 as a UUID. If it gets no reply, it reconnects, signs in and sends the same line. A repeat gets the

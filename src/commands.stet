@@ -1,9 +1,10 @@
 // The requests that write. Nothing here waits, and a refused command changes nothing, except
 // that it may expire an overdue handover.
-import ./handover { Handover, Step }
+import ./handover { Ending, Handover, Step }
 import ./names { ContainerNumber, Crew, HandoverId }
 import ./protocol { Command }
 import ./refusal { Refusal }
+import ./seals { SealEntry }
 import ./state { Container, State }
 
 // The upper bound is the most that a rate limit can count.
@@ -94,8 +95,19 @@ pub fn expire_if_overdue(edit state: State, id: HandoverId, now: Moment) {
 // Saves a handover that was open. If it has ended, this is where custody moves or stays.
 fn save(edit state: State, id: HandoverId, changed: Handover) {
   state.handovers.put(id, changed)
-  if changed.outcome() is some(outcome) {
-    holder = if outcome is :transferred { changed.receiver } else { changed.sender }
-    state.containers.put(changed.container, Container { holder })
+  Ending { outcome, at } = changed.ending else return
+
+  var container = state.containers.get(changed.container) else panic("it's registered")
+  container.open_handover = none
+  if outcome is :transferred {
+    container.holder = changed.receiver
+    if container.seal_count == 0 {
+      seal = changed.sender_scan?.seal else panic("a transfer has both scans")
+      first = SealEntry { seal, crew: changed.sender, reason: :transfer, at, handover: id }
+      container.seal_count = 1
+      state.seals.insert((changed.container, 1), first)
+    }
   }
+
+  state.containers.put(changed.container, container)
 }

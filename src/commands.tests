@@ -35,3 +35,25 @@ test "an overdue handover doesn't block the next one, and ends as of its deadlin
   expect office.send("ramp", "STATUS 1")
     == "OK 1 AKE1 warehouse ramp expired 1970-01-01T00:00:00.000Z 1970-01-01T00:15:00.000Z AKE1/S1 AKE1/S1"
 }
+
+test "a container's first transfer puts the seal on record, and a later one adds nothing" {
+  var office = ready_to_confirm()
+  expect office.send("airline", "SEALS AKE1") == "OK 0"
+
+  office.now += 1m
+  office.write("ramp", "CONFIRM", "1")
+  log = "OK 1\n1 S1 warehouse transfer 1970-01-01T00:01:00.000Z 1"
+  expect office.send("airline", "SEALS AKE1") == log
+
+  office.write("ramp", "OPEN", "AKE1 airline")
+  for crew in ["ramp", "airline"] { office.write(crew, "SCAN", "2 AKE1 S1") }
+  office.write("airline", "CONFIRM", "2")
+  expect office.send("airline", "SEALS AKE1") == log
+}
+
+test "scans that agree put no seal on record unless the container is transferred" {
+  var office = ready_to_confirm()
+  office.now += each(0s, 15m)
+  _ = office.send(each("warehouse", "ramp"), "CANCEL a 1")
+  expect office.send("airline", "SEALS AKE1") == "OK 0"
+}

@@ -15,12 +15,16 @@ pub data ModelHandover {
   ending: (Text, Moment)? = none,
 }
 
+// `line` is how SEALS shows it.
+pub data ModelEntry { container: Text, number: Int, seal: Text, line: Text }
+
 pub data Write { crew: Text, request: Text, reply: Text }
 
 pub data Model {
   now: Moment = Moment.epoch(),
   registered_by: Map<Text, Text> = Map(),
   handovers: List<ModelHandover> = [],
+  entries: List<ModelEntry> = [],
   writes: List<Write> = [],
 }
 
@@ -41,9 +45,22 @@ fn Model.open_handover(self, container: Str) -> Int? {
   @handovers.first_where(it => it.container == container and it.ending is none)?.number
 }
 
+fn Model.seal_on_record(self, container: Str) -> Text? {
+  @entries.last_where(it => it.container == container)?.seal
+}
+
+// Returns the entry's number.
+fn Model.add_entry(edit self, container: Str, seal: Str, crew: Str, reason: Str) -> Int {
+  number = @entries.count(it => it.container == container) + 1
+  latest = @handovers.last_where(it => it.container == container).map(it => "{it.number}") else "-"
+  line = "{number} {seal} {crew} {reason} {@now} {latest}"
+  @entries.push(ModelEntry { container, number, seal, line })
+  number
+}
+
 fn number_in(word: Str) -> Int { word.to_int() else panic("it's a number") }
 
-// Returns the exact reply to a HOLDER, a STATUS or a HISTORY.
+// Returns the exact reply to a HOLDER, a STATUS, a HISTORY or a SEALS.
 pub fn Model.query(self, request: Str) -> Text {
   match request.words().list()[..] {
     ["HOLDER", container] => {
@@ -60,6 +77,8 @@ pub fn Model.query(self, request: Str) -> Text {
     }
     ["HISTORY", container] => @history(container, Int.max_value())
     ["HISTORY", container, before] => @history(container, number_in(before))
+    ["SEALS", container] => @seals(container, Int.max_value())
+    ["SEALS", container, before] => @seals(container, number_in(before))
     else => panic("it's a query")
   }
 }
@@ -69,6 +88,13 @@ fn Model.history(self, container: Str, before: Int) -> Text {
   found = @handovers.filter(it => it.container == container and it.number < before)
   page = found.last_items(100).reversed()
   "OK {page.size}{page.map(it => "\n{it.record()}").join("")}"
+}
+
+fn Model.seals(self, container: Str, before: Int) -> Text {
+  if not @registered_by.has(container) { return "ERR unknown_container" }
+  found = @entries.filter(it => it.container == container and it.number < before)
+  page = found.last_items(100).reversed()
+  "OK {page.size}{page.map(it => "\n{it.line}").join("")}"
 }
 
 // Returns the exact reply to a write, which may be a repeat.
@@ -103,7 +129,14 @@ fn Model.run(edit self, crew: Str, words: [Str]) -> Text {
     [_, _, word, ..] => {
       number = number_in(word)
       if number < 1 or number > @handovers.size { return "ERR unknown_handover" }
-      @handovers[number - 1].run(crew, words, @now)
+      reply = @handovers[number - 1].run(crew, words, @now)
+      it = @handovers[number - 1]
+      if reply == "OK transferred" and @seal_on_record(it.container) is none {
+        (_, seal) = it.scans.get(crew) else panic("the receiver has scanned")
+        _ = @add_entry(it.container, seal, it.sender, "transfer")
+      }
+
+      reply
     }
     else => panic("it's a write")
   }
@@ -176,5 +209,7 @@ pub fn Model.random_queries(self, edit rng: random.Rng) -> List<Text> {
     "STATUS {rng.below(@handovers.size + 2)}",
     "HISTORY {pick(edit rng, containers)}",
     "HISTORY {pick(edit rng, containers)} {rng.below(@handovers.size + 2)}",
+    "SEALS {pick(edit rng, containers)}",
+    "SEALS {pick(edit rng, containers)} {rng.below(@entries.size + 2)}",
   ]
 }

@@ -8,6 +8,7 @@ pub type Query =
   | holder(ContainerNumber)
   | status(HandoverId)
   | history(container: ContainerNumber, before: HandoverId?)
+  | seals(container: ContainerNumber, before: Int?)
 
 pub type Command =
   | register(ContainerNumber)
@@ -33,6 +34,8 @@ pub fn parse(line: [u8]) -> Request {
     ["HISTORY", container] => :query(:history(parse_container(container), none))
     ["HISTORY", container, before] =>
       :query(:history(parse_container(container), parse_handover(before)))
+    ["SEALS", container] => :query(:seals(parse_container(container), none))
+    ["SEALS", container, before] => :query(:seals(parse_container(container), parse_number(before)))
     [word, ..] if is_command(word) => fail ParseError.bad_arguments
     else => fail ParseError.unknown_command
   }
@@ -40,7 +43,7 @@ pub fn parse(line: [u8]) -> Request {
 
 fn is_command(word: Str) -> Bool {
   word is "AUTH" | "REGISTER" | "OPEN" | "SCAN" | "CONFIRM" | "CANCEL" | "HOLDER" | "STATUS"
-    | "HISTORY"
+    | "HISTORY" | "SEALS"
 }
 
 fn parse_id(word: Str) -> RequestId { RequestId.of(word) else fail ParseError.bad_arguments }
@@ -51,6 +54,5 @@ fn parse_container(word: Str) -> ContainerNumber {
   ContainerNumber.of(word) else fail ParseError.bad_arguments
 }
 
-fn parse_handover(word: Str) -> HandoverId {
-  HandoverId(word.parse_digits(10) else fail ParseError.bad_arguments)
-}
+fn parse_handover(word: Str) -> HandoverId { HandoverId(parse_number(word)) }
+fn parse_number(word: Str) -> Int { word.parse_digits(10) else fail ParseError.bad_arguments }

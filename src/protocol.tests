@@ -17,6 +17,10 @@ test "a malformed argument is refused" {
     "SCAN 1 1 AKE1 {"S".repeat(65)}",
     "CONFIRM 1 -1",
     "CANCEL 1 9223372036854775808",
+    "SEALS",
+    "SEALS ake1",
+    "SEALS AKE1 -1",
+    "SEALS AKE1 2 1",
   )
   expect parse(line) fails :bad_arguments
 }

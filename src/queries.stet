@@ -3,17 +3,18 @@ import ./handover { Handover, Scan }
 import ./names { ContainerNumber, HandoverId }
 import ./protocol { Query }
 import ./refusal { Refusal }
+import ./seals { SealEntry }
 import ./state { Container, State }
 
-const handovers_per_page = 100
+const records_per_page = 100
 
 pub fn answer(state: State, query: Query) -> Text {
   // HOLDER and STATUS say what's on record for the container or handover that was asked about.
   claim if query is :holder(number) {
     match state.containers.row(number) {
       none => result == "ERR unknown_container"
-      some(Container { holder, open_handover: none }) => result == "OK {holder} -"
-      some(Container { holder, open_handover: some(id) }) => result == "OK {holder} {id}"
+      some(Container { holder, open_handover: none, .. }) => result == "OK {holder} -"
+      some(Container { holder, open_handover: some(id), .. }) => result == "OK {holder} {id}"
     }
   }
 
@@ -42,6 +43,10 @@ pub fn answer(state: State, query: Query) -> Text {
       if not state.containers.has(number) { return Refusal.unknown_container.reply() }
       page(history(state, number, before))
     }
+    :seals(number, before) => {
+      if not state.containers.has(number) { return Refusal.unknown_container.reply() }
+      page(seal_log(state, number, before))
+    }
   }
 }
 
@@ -61,7 +66,7 @@ fn history(state: State, number: ContainerNumber, before: HandoverId?) -> List<T
 
   all = state.handovers.all_with_key(it => it.container, number)
   wanted = if before is some(id) { all.before(id) } else { all }
-  wanted.reversed().limit(handovers_per_page).to_list().map(((id, found)) => describe(id, found))
+  wanted.reversed().limit(records_per_page).to_list().map(((id, found)) => describe(id, found))
 }
 
 pub fn describe(id: HandoverId, it: Handover) -> Text {
@@ -74,4 +79,17 @@ pub fn describe(id: HandoverId, it: Handover) -> Text {
 fn describe_scan(owner: Handover, scan: Scan?) -> Text {
   some(Scan { container, seal }) = scan else return "-"
   if owner.is_open() { "scanned" } else { "{container}/{seal}" }
+}
+
+// Returns one page of a container's log of seals, newest first.
+fn seal_log(state: State, number: ContainerNumber, before: Int?) -> List<Text> {
+  all = state.seals.all().under(number)
+  wanted = if before is some(end) { all.before((number, end)) } else { all }
+  entries = wanted.reversed().limit(records_per_page).to_list()
+  entries.map(((key, entry)) => describe_entry(key.1, entry))
+}
+
+fn describe_entry(entry_number: Int, it: SealEntry) -> Text {
+  latest = it.handover.map(id => "{id}") else "-"
+  "{entry_number} {it.seal} {it.crew} {it.reason.name} {it.at} {latest}"
 }

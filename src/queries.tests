@@ -68,4 +68,5 @@ test "asking about something unknown is refused" {
   var office = with_open_handover()
   expect office.send("ramp", "STATUS {each(0, 2)}") == "ERR unknown_handover"
   expect office.send("ramp", "HISTORY AKE2") == "ERR unknown_container"
+  expect office.send("ramp", "SEALS AKE2") == "ERR unknown_container"
 }

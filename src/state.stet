@@ -5,8 +5,13 @@ import server/store
 import ./handover { Handover }
 import ./names { ContainerNumber, Crew, HandoverId, RequestId }
 import ./protocol { Command }
+import ./seals { SealEntry }
 
-pub data Container { holder: Crew, open_handover: HandoverId? = none }
+pub data Container {
+  holder: Crew,
+  open_handover: HandoverId? = none,
+  seal_count: Size = 0,  // The entries in its log of seals are numbered from 1 to this.
+}
 
 pub data HandoverIndexes { container: store.Index<ContainerNumber>, deadline: store.Due }
 
@@ -25,6 +30,7 @@ pub type State {
   pub handovers: store.Table<HandoverId, Handover, store.OnDisk, HandoverIndexes> = store.Table(),
   pub handover_count: Size = 0,
   pub receipts: store.Table<(Crew, RequestId), Receipt, store.OnDisk> = store.Table(),
+  pub seals: store.Table<(ContainerNumber, Int), SealEntry, store.OnDisk> = store.Table(),
 }
 
 pub State is store.Tables
@@ -117,5 +123,6 @@ fn was_handed_over(
 }
 
 fn was_opened_by_holder(after: State, id: HandoverId, opened: Handover) -> Bool {
-  after.containers.get(opened.container) == Container { holder: opened.sender, open_handover: id }
+  container = after.containers.get(opened.container) else return false
+  container.holder == opened.sender and container.open_handover == id
 }
