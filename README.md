@@ -49,6 +49,7 @@ session that's silent for 5 minutes is closed, or sooner if the server is full.
 | `SCAN id handover container seal` | each side, once, in either order | the status |
 | `CONFIRM id handover` | the receiver, after both scans | `transferred` |
 | `CANCEL id handover` | either side | the status |
+| `RESEAL id container seal reason` | the holder, between handovers | the new entry's number |
 | `HOLDER container` | any crew | the holder, and the open handover's number or `-` |
 | `STATUS handover` | any crew | a record |
 | `HISTORY container [before]` | any crew | a count, and then a line for each record |
@@ -68,9 +69,10 @@ page, pass the last number that you got.
 
 **Seals.** Each container has a log of seals, with entries numbered from 1, and the newest gives its
 seal on record. When a container with none is transferred, the agreed seal becomes entry 1, in the
-sender's name, with the reason `transfer`. An entry is `number seal crew reason time handover`, where
-`handover` is the container's latest at that time, or `-`. `SEALS` gives the newest 100, and has pages
-as `HISTORY` does.
+sender's name, with the reason `transfer`. Every other entry comes from the holder's `RESEAL`, whose
+reason is `packed`, `inspected`, `damaged`, `correction` or `unexplained`. An entry is `number seal
+crew reason time handover`, where `handover` is the container's latest at that time, or `-`. `SEALS`
+gives the newest 100, and has pages as `HISTORY` does.
 
 **Repeats.** The scanner chooses an `id` for each write, which no scanner of its crew has used, such
 as a UUID. If it gets no reply, it reconnects, signs in and sends the same line. A repeat gets the
@@ -87,6 +89,7 @@ how things stand now.
 | `already_scanned` | Your side's first scan stands |
 | `scans_missing` | It's too early to confirm |
 | `ended STATUS` | The handover is over |
+| `same_seal` | That's already the seal on record |
 
 The errors below are never kept as an id's reply.
 

@@ -1,10 +1,10 @@
 // The requests that write. Nothing here waits, and a refused command changes nothing, except
 // that it may expire an overdue handover.
 import ./handover { Ending, Handover, Step }
-import ./names { ContainerNumber, Crew, HandoverId }
+import ./names { ContainerNumber, Crew, HandoverId, SealNumber }
 import ./protocol { Command }
 import ./refusal { Refusal }
-import ./seals { SealEntry }
+import ./seals { ResealReason, SealEntry }
 import ./state { Container, State }
 
 // The upper bound is the most that a rate limit can count.
@@ -22,6 +22,8 @@ pub fn run(edit state: State, policy: Policy, crew: Crew, command: Command, now:
     }
     :open(container, receiver) => "OK {open(edit state, policy, crew, container, receiver, now)}"
     :step(id, step) => "OK {take_step(edit state, crew, id, step, now).status()}"
+    :reseal(container, seal, reason) =>
+      "OK {reseal(edit state, crew, container, seal, reason, now)}"
   }
 }
 
@@ -38,13 +40,7 @@ fn open(
   receiver: Crew,
   now: Moment,
 ) -> HandoverId {
-  if state.containers.get(number)?.open_handover is some(earlier) {
-    expire_if_overdue(edit state, earlier, now)
-  }
-
-  container = state.containers.get(number) else fail Refusal.unknown_container
-  if crew != container.holder { fail Refusal.not_holder }
-  if container.open_handover is some(pending) { fail Refusal.already_open(pending) }
+  container = idle_container(edit state, crew, number, now)
   if not policy.crews.has(receiver) { fail Refusal.unknown_crew }
   opened = handover.open(number, crew, receiver, now, policy.expire_after)
 
@@ -53,6 +49,45 @@ fn open(
   state.handovers.insert(id, opened)
   state.containers.put(number, Container { ..container, open_handover: id })
   id
+}
+
+// Returns the new entry's number.
+fn reseal(
+  edit state: State,
+  crew: Crew,
+  number: ContainerNumber,
+  seal: SealNumber,
+  reason: ResealReason,
+  now: Moment,
+) -> Int {
+  var container = idle_container(edit state, crew, number, now)
+  if state.seal_on_record(number) == seal { fail Refusal.same_seal }
+
+  newest_first = state.handovers.all_with_key(it => it.container, number).reversed()
+  latest = newest_first.limit(1).keys().first()
+  entry = SealEntry { seal, crew, reason: :reseal(reason), at: now, handover: latest }
+
+  container.seal_count += 1
+  state.seals.insert((number, container.seal_count), entry)
+  state.containers.put(number, container)
+  container.seal_count
+}
+
+// Returns the container if the crew holds it and it has no open handover, and otherwise refuses.
+fn idle_container(
+  edit state: State,
+  crew: Crew,
+  number: ContainerNumber,
+  now: Moment,
+) -> Container {
+  if state.containers.get(number)?.open_handover is some(earlier) {
+    expire_if_overdue(edit state, earlier, now)
+  }
+
+  container = state.containers.get(number) else fail Refusal.unknown_container
+  if crew != container.holder { fail Refusal.not_holder }
+  if container.open_handover is some(pending) { fail Refusal.already_open(pending) }
+  container
 }
 
 fn take_step(edit state: State, crew: Crew, id: HandoverId, step: Step, now: Moment) -> Handover {

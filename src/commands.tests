@@ -57,3 +57,28 @@ test "scans that agree put no seal on record unless the container is transferred
   _ = office.send(each("warehouse", "ramp"), "CANCEL a 1")
   expect office.send("airline", "SEALS AKE1") == "OK 0"
 }
+
+test "a RESEAL is refused for the first reason that's true, and seals are compared exactly" {
+  var office = ready_to_confirm()
+  office.write("ramp", "CONFIRM", "1")
+  office.write("ramp", "OPEN", "AKE1 airline")
+  expect office.send("airline", "RESEAL a AKE2 S1 packed") == "ERR unknown_container"
+  expect office.send("airline", "RESEAL b AKE1 S1 packed") == "ERR not_holder"
+  expect office.send("ramp", "RESEAL a AKE1 S1 packed") == "ERR already_open 2"
+  office.write("ramp", "CANCEL", "2")
+  expect office.send("ramp", "RESEAL b AKE1 S1 packed") == "ERR same_seal"
+  expect office.send("ramp", "RESEAL c AKE1 {each("s1", "S01")} packed") == "OK 2"
+}
+
+test "a RESEAL at the deadline ends the handover for good, even if the clock then goes back" {
+  var office = ready_to_confirm()
+  office.now += 15m - 1ms
+  expect office.send("warehouse", "RESEAL a AKE1 S2 damaged") == "ERR already_open 1"
+  office.now += 1ms
+  expect office.send("warehouse", "RESEAL b AKE1 S2 damaged") == "OK 1"
+
+  office.now -= 15m
+  expect office.send("ramp", "CONFIRM a 1") == "ERR ended expired"
+  expect office.send("ramp", "SEALS AKE1")
+    == "OK 1\n1 S2 warehouse damaged 1970-01-01T00:15:00.000Z 1"
+}

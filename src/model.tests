@@ -4,6 +4,7 @@ import random
 
 pub const crews: List<Text> = ["warehouse", "ramp", "airline"]
 pub const containers: List<Text> = ["AKE1", "AKE2"]
+const reasons: List<Text> = ["packed", "inspected", "damaged", "correction", "unexplained"]
 
 pub data ModelHandover {
   number: Int,
@@ -126,6 +127,13 @@ fn Model.run(edit self, crew: Str, words: [Str]) -> Text {
       @handovers.push(ModelHandover { number, container, sender: crew, receiver, opened_at: @now })
       "OK {number}"
     }
+    ["RESEAL", _, container, seal, reason] => {
+      holder = @holder(container) else return "ERR unknown_container"
+      if holder != crew { return "ERR not_holder" }
+      if @open_handover(container) is some(number) { return "ERR already_open {number}" }
+      if @seal_on_record(container) == seal { return "ERR same_seal" }
+      "OK {@add_entry(container, seal, crew, reason)}"
+    }
     [_, _, word, ..] => {
       number = number_in(word)
       if number < 1 or number > @handovers.size { return "ERR unknown_handover" }
@@ -189,7 +197,7 @@ pub fn Model.random_write(self, edit rng: random.Rng, id: Str) -> Text {
   number = max(1, @handovers.size + 1 - [0, 1, 1, 1, 1, 2, 2, 3][rng.below(8)])
   any_container = pick(edit rng, containers)
   right_container = @handovers.get(number - 1)?.container else any_container
-  match rng.below(25) {
+  match rng.below(27) {
     0 => "REGISTER {id} {any_container}"
     1..=5 => "OPEN {id} {any_container} {pick(edit rng, crews)}"
     6 => "OPEN {id} {pick(edit rng, ["AKE1", "AKE9"])} nobody"
@@ -197,6 +205,8 @@ pub fn Model.random_write(self, edit rng: random.Rng, id: Str) -> Text {
     8 => "SCAN {id} {number} {any_container} S1"
     9..=10 => "SCAN {id} {number} {right_container} S2"
     11..=18 => "SCAN {id} {number} {right_container} S1"
+    19..=20 =>
+      "RESEAL {id} {any_container} {pick(edit rng, ["S1", "S2"])} {pick(edit rng, reasons)}"
     else => "CONFIRM {id} {number}"
   }
 }

@@ -1,6 +1,7 @@
 // Parses a line into a request. README.md lists them.
 import ./handover { Scan, Step }
 import ./names { ContainerNumber, Crew, HandoverId, RequestId, SealNumber }
+import ./seals { ResealReason }
 
 pub type Request = sign_in(token: Text) | query(Query) | write(id: RequestId, command: Command)
 
@@ -14,6 +15,7 @@ pub type Command =
   | register(ContainerNumber)
   | open(container: ContainerNumber, receiver: Crew)
   | step(handover: HandoverId, step: Step)
+  | reseal(container: ContainerNumber, seal: SealNumber, reason: ResealReason)
 
 pub type ParseError = unknown_command | bad_arguments
 
@@ -29,6 +31,10 @@ pub fn parse(line: [u8]) -> Request {
     }
     ["CONFIRM", id, number] => :write(parse_id(id), :step(parse_handover(number), :confirm))
     ["CANCEL", id, number] => :write(parse_id(id), :step(parse_handover(number), :cancel))
+    ["RESEAL", id, container, seal, reason] => {
+      command = Command.reseal(parse_container(container), parse_seal(seal), parse_reason(reason))
+      :write(parse_id(id), command)
+    }
     ["HOLDER", container] => :query(:holder(parse_container(container)))
     ["STATUS", number] => :query(:status(parse_handover(number)))
     ["HISTORY", container] => :query(:history(parse_container(container), none))
@@ -42,8 +48,8 @@ pub fn parse(line: [u8]) -> Request {
 }
 
 fn is_command(word: Str) -> Bool {
-  word is "AUTH" | "REGISTER" | "OPEN" | "SCAN" | "CONFIRM" | "CANCEL" | "HOLDER" | "STATUS"
-    | "HISTORY" | "SEALS"
+  word is "AUTH" | "REGISTER" | "OPEN" | "SCAN" | "CONFIRM" | "CANCEL" | "RESEAL" | "HOLDER"
+    | "STATUS" | "HISTORY" | "SEALS"
 }
 
 fn parse_id(word: Str) -> RequestId { RequestId.of(word) else fail ParseError.bad_arguments }
@@ -52,6 +58,10 @@ fn parse_seal(word: Str) -> SealNumber { SealNumber.of(word) else fail ParseErro
 
 fn parse_container(word: Str) -> ContainerNumber {
   ContainerNumber.of(word) else fail ParseError.bad_arguments
+}
+
+fn parse_reason(word: Str) -> ResealReason {
+  ResealReason.from_name(word) else fail ParseError.bad_arguments
 }
 
 fn parse_handover(word: Str) -> HandoverId { HandoverId(parse_number(word)) }

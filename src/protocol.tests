@@ -17,6 +17,11 @@ test "a malformed argument is refused" {
     "SCAN 1 1 AKE1 {"S".repeat(65)}",
     "CONFIRM 1 -1",
     "CANCEL 1 9223372036854775808",
+    "RESEAL 1 AKE1 S1",
+    "RESEAL 1 AKE1 S1 transfer",
+    "RESEAL 1 AKE1 S1 Packed",
+    "RESEAL 1 AKE1 Sé packed",
+    "RESEAL 1 AKE1 {"S".repeat(65)} packed",
     "SEALS",
     "SEALS ake1",
     "SEALS AKE1 -1",
@@ -35,6 +40,7 @@ test "a write that's spelled as README.md says is read back exactly" (
     :step(number, :scan(scan)) => "SCAN {id} {number} {scan.container} {scan.seal}"
     :step(number, :confirm) => "CONFIRM {id} {number}"
     :step(number, :cancel) => "CANCEL {id} {number}"
+    :reseal(container, seal, reason) => "RESEAL {id} {container} {seal} {reason.name}"
   }
 
   if command is :step(number, _) and Int(number) < 0 {
@@ -49,4 +55,5 @@ test "a seal and an ID keep their case, their leading zeros and their last chara
   word: Text = each("s1", "S1", "001", "S-1", "{"S".repeat(63)}1")
   expect parse("SCAN {word} 1 AKE1 {word}")
     == :write(word, :step(HandoverId(1), :scan(Scan { container: "AKE1", seal: word })))
+  expect parse("RESEAL {word} AKE1 {word} packed") == :write(word, :reseal("AKE1", word, :packed))
 }

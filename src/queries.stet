@@ -91,5 +91,5 @@ fn seal_log(state: State, number: ContainerNumber, before: Int?) -> List<Text> {
 
 fn describe_entry(entry_number: Int, it: SealEntry) -> Text {
   latest = it.handover.map(id => "{id}") else "-"
-  "{entry_number} {it.seal} {it.crew} {it.reason.name} {it.at} {latest}"
+  "{entry_number} {it.seal} {it.crew} {it.reason.word()} {it.at} {latest}"
 }

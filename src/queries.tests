@@ -64,6 +64,26 @@ test "a long history comes in pages of 100" {
   expect office.send("ramp", "HISTORY AKE1 1") == "OK 0"
 }
 
+test "a long log comes in pages of 100, and has just that container's entries" {
+  var office = Desk {}
+  for container in ["AKE", "AKE1", "AKE11"] {
+    office.write("ramp", "REGISTER", container)
+    for n in 1..=102 {
+      office.write("ramp", "RESEAL", "{container} {container}-{n} packed")
+    }
+  }
+
+  (before, newest, oldest) =
+    each(("", 102, 3), ("9223372036854775807", 102, 3), ("102", 101, 2), ("3", 2, 1))
+  var expected = "OK {newest - oldest + 1}"
+  for n in reverse oldest..=newest {
+    expected.add("\n{n} AKE1-{n} ramp packed 1970-01-01T00:00:00.000Z -")
+  }
+
+  expect office.send("airline", "SEALS AKE1 {before}") == expected
+  expect office.send("airline", "SEALS AKE1 {each(0, 1)}") == "OK 0"
+}
+
 test "asking about something unknown is refused" {
   var office = with_open_handover()
   expect office.send("ramp", "STATUS {each(0, 2)}") == "ERR unknown_handover"

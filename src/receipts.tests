@@ -54,7 +54,7 @@ test "a long conversation reaches every ending and every refusal" {
   expect Set.of(finished.handovers.filter_map(it => copy it.ending?.0)).size == 6
 
   refusals = finished.writes.filter(it => it.reply.starts_with("ERR "))
-  expect Set.of(refusals.filter_map(it => it.reply.words().get(1))).size == 12
+  expect Set.of(refusals.filter_map(it => it.reply.words().get(1))).size == 13
 }
 
 test "an ID is refused for a request that differs from its first in any word" {
@@ -72,6 +72,10 @@ test "an ID is refused for a request that differs from its first in any word" {
     "CONFIRM id 2",
     "CANCEL id 1",
     "CANCEL id 2",
+    "RESEAL id AKE1 S1 packed",
+    "RESEAL id AKE1 S1 damaged",
+    "RESEAL id AKE1 S2 packed",
+    "RESEAL id AKE2 S1 packed",
   ]
   for first in requests {
     var office = Desk {}

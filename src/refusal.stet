@@ -15,6 +15,7 @@ pub type Refusal =
   | already_scanned
   | scans_missing
   | ended(Outcome)
+  | same_seal
 
 pub fn Refusal.reply(self) -> Text {
   match self {

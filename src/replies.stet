@@ -4,6 +4,7 @@ import ./commands { Policy }
 import ./handover { Ending, Handover, Outcome, Step }
 import ./names { ContainerNumber, Crew, HandoverId }
 import ./protocol { Command }
+import ./seals { SealEntry }
 import ./state { Container, State }
 
 // Whether `reply` is the right OK for a command that was carried out, as `after` shows.
@@ -34,6 +35,11 @@ pub spec fn is_true_ok(
     :step(id, step) => after.handovers.row(id) is some(current)
       and reply == ok_for(current)
       and is_on_record(current, crew, step, now)
+    :reseal(number, seal, reason) => after.containers.row(number)?.seal_count is some(newest)
+      and reply == "OK {newest}"
+      and before.seals.row((number, newest)) is none
+      and after.seals.row((number, newest)) is some(entry)
+      and entry == SealEntry { ..entry, seal, crew, reason: :reseal(reason), at: now }
   }
 }
 
@@ -78,11 +84,7 @@ pub spec fn is_true_refusal(
       (reply == "ERR not_holder" and crew != container.holder)
         or (reply == "ERR unknown_crew" and not policy.crews.has(receiver))
         or (reply == "ERR own_crew" and receiver == crew)
-        or (container.open_handover is some(id)
-          and reply == "ERR already_open {id}"
-          and state.handovers.row(id) is some(pending)
-          and pending.container == number
-          and outcome_at(pending, now) is none)
+        or is_true_already_open(reply, state, number, now)
     }
     :step(id, step) => {
       current = state.handovers.row(id) else return reply == "ERR unknown_handover"
@@ -90,7 +92,27 @@ pub spec fn is_true_refusal(
       if outcome_at(current, now) is some(outcome) { return reply == refusal_after(outcome) }
       is_true_refusal_of_step(reply, current, crew, step)
     }
+    :reseal(number, seal, _) => {
+      container = state.containers.row(number) else return reply == "ERR unknown_container"
+      if crew != container.holder { return reply == "ERR not_holder" }
+      is_true_already_open(reply, state, number, now)
+        or (reply == "ERR same_seal"
+          and state.seals.row((number, container.seal_count))?.seal == seal)
+    }
   }
+}
+
+spec fn is_true_already_open(
+  reply: Str,
+  state: State,
+  number: ContainerNumber,
+  now: Moment,
+) -> Bool {
+  state.containers.row(number)?.open_handover is some(id)
+    and reply == "ERR already_open {id}"
+    and state.handovers.row(id) is some(pending)
+    and pending.container == number
+    and outcome_at(pending, now) is none
 }
 
 spec fn is_true_refusal_of_step(reply: Str, pending: Handover, crew: Crew, step: Step) -> Bool {

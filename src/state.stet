@@ -3,7 +3,7 @@
 import server/saved_state
 import server/store
 import ./handover { Handover }
-import ./names { ContainerNumber, Crew, HandoverId, RequestId }
+import ./names { ContainerNumber, Crew, HandoverId, RequestId, SealNumber }
 import ./protocol { Command }
 import ./seals { SealEntry }
 
@@ -34,6 +34,11 @@ pub type State {
 }
 
 pub State is store.Tables
+
+pub fn State.seal_on_record(self, number: ContainerNumber) -> SealNumber? {
+  container = try @containers.get(number)
+  @seals.get((number, container.seal_count))?.seal
+}
 
 pub const database = saved_state.Database<State>.new()
 
