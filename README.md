@@ -1,8 +1,9 @@
 # Unit load custody handshake
 
 A TCP server that keeps track of which crew is answerable for each sealed cargo container. Custody
-moves only when the sender's and the receiver's scans agree and the receiver confirms. Scanners can
-drop off and send their requests again, and get the original replies.
+moves only when the sender's and the receiver's scans agree, with each other and with any seal on
+record, and the receiver confirms. Scanners can drop off and send their requests again, and get the
+original replies.
 
 ## Running it
 
@@ -59,8 +60,10 @@ A container's number is 1 to 32 of `A-Z 0-9`, and a crew's name is 1 to 64 of `a
 or an id is 1 to 64 visible ASCII characters.
 
 **Statuses.** An open handover is `awaiting_scans` or `awaiting_confirmation`. It ends as
-`transferred`, `seal_mismatch`, `container_mismatch` (a side scanned another container), `canceled`
-(by the sender), `declined` (by the receiver) or `expired`. Only `transferred` moves custody.
+`transferred`, `seal_mismatch` (the sides scanned different seals), `seal_changed` (they scanned the
+same one, but another is on record), `container_mismatch` (a side scanned another container),
+`canceled` (by the sender), `declined` (by the receiver) or `expired`. Only `transferred` moves
+custody. After `seal_changed`, the holder records the new seal and opens another handover.
 
 **Records.** A record is `handover container sender receiver status opened ended sender-scan
 receiver-scan`, with times in RFC 3339 and `-` for what hasn't happened. A scan reads `scanned` while
@@ -73,6 +76,9 @@ sender's name, with the reason `transfer`. Every other entry comes from the hold
 reason is `packed`, `inspected`, `damaged`, `correction` or `unexplained`. An entry is `number seal
 crew reason time handover`, where `handover` is the container's latest at that time, or `-`. `SEALS`
 gives the newest 100, and has pages as `HISTORY` does.
+
+The seal on record is no secret, since any crew can read it. So crews must scan the real seal on the
+container, and never copy the number from `SEALS` or from an ended handover.
 
 **Repeats.** The scanner chooses an `id` for each write, which no scanner of its crew has used, such
 as a UUID. If it gets no reply, it reconnects, signs in and sends the same line. A repeat gets the

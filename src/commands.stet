@@ -94,7 +94,7 @@ fn take_step(edit state: State, crew: Crew, id: HandoverId, step: Step, now: Mom
   expire_if_overdue(edit state, id, now)
 
   var current = state.handovers.get(id) else fail Refusal.unknown_handover
-  current.take_step(crew, step, now)
+  current.take_step(crew, step, state.seal_on_record(current.container), now)
   save(edit state, id, current)
   current
 }

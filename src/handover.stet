@@ -19,6 +19,7 @@ pub type Outcome =
   | canceled            // The sender called it off.
   | declined            // The receiver called it off.
   | expired             // Nothing else had ended it by its deadline.
+  | seal_changed        // The two sides scanned the same seal, but another was on record.
 
 pub data Ending { outcome: Outcome, at: Moment }
 
@@ -104,7 +105,8 @@ pub fn Handover.expire(edit self) {
   @ending = Ending { outcome: :expired, at: @deadline }
 }
 
-pub fn Handover.take_step(edit self, crew: Crew, step: Step, now: Moment) {
+// `on_record` is the container's seal on record, if it has one.
+pub fn Handover.take_step(edit self, crew: Crew, step: Step, on_record: SealNumber?, now: Moment) {
   proved require not @is_overdue(now)
 
   spec is_sender = crew == old @sender
@@ -143,7 +145,7 @@ pub fn Handover.take_step(edit self, crew: Crew, step: Step, now: Moment) {
   if @outcome() is some(outcome) { fail Refusal.ended(outcome) }
 
   match step {
-    :scan(scan) => @record_scan(crew, scan, now)
+    :scan(scan) => @record_scan(crew, scan, on_record, now)
     :confirm => @confirm(crew, now)
     :cancel => {
       outcome: Outcome = if crew == @sender { :canceled } else { :declined }
@@ -154,7 +156,7 @@ pub fn Handover.take_step(edit self, crew: Crew, step: Step, now: Moment) {
 
 // A side's first scan stands. A disagreement ends the handover at once, so that nobody can scan
 // again until the numbers match and leave no trace.
-fn Handover.record_scan(edit self, crew: Crew, scan: Scan, now: Moment) {
+fn Handover.record_scan(edit self, crew: Crew, scan: Scan, on_record: SealNumber?, now: Moment) {
   proved require @is_open()
 
   edit own_scan = if crew == @sender { @sender_scan } else { @receiver_scan }
@@ -163,12 +165,17 @@ fn Handover.record_scan(edit self, crew: Crew, scan: Scan, now: Moment) {
 
   if scan.container != @container {
     @ending = Ending { outcome: :container_mismatch, at: now }
-  } else if @sender_scan is some(sent) and @receiver_scan is some(got) and sent.seal != got.seal {
-    @ending = Ending { outcome: :seal_mismatch, at: now }
+  } else if @sender_scan is some(sent) and @receiver_scan is some(got) {
+    if sent.seal != got.seal {
+      @ending = Ending { outcome: :seal_mismatch, at: now }
+    } else if on_record is some(recorded) and recorded != scan.seal {
+      @ending = Ending { outcome: :seal_changed, at: now }
+    }
   }
 }
 
-// Scans that disagreed would have ended the handover, so it's enough that both are in.
+// Scans that disagreed with each other or with the seal on record would have ended the handover,
+// and that seal can't change while it's open. So it's enough that both are in.
 fn Handover.confirm(edit self, crew: Crew, now: Moment) {
   proved require @is_open() and now < @deadline
 

@@ -137,9 +137,10 @@ fn Model.run(edit self, crew: Str, words: [Str]) -> Text {
     [_, _, word, ..] => {
       number = number_in(word)
       if number < 1 or number > @handovers.size { return "ERR unknown_handover" }
-      reply = @handovers[number - 1].run(crew, words, @now)
+      on_record = @seal_on_record(@handovers[number - 1].container)
+      reply = @handovers[number - 1].run(crew, words, on_record, @now)
       it = @handovers[number - 1]
-      if reply == "OK transferred" and @seal_on_record(it.container) is none {
+      if reply == "OK transferred" and on_record is none {
         (_, seal) = it.scans.get(crew) else panic("the receiver has scanned")
         _ = @add_entry(it.container, seal, it.sender, "transfer")
       }
@@ -150,13 +151,15 @@ fn Model.run(edit self, crew: Str, words: [Str]) -> Text {
   }
 }
 
-fn ModelHandover.run(edit self, crew: Str, words: [Str], now: Moment) -> Text {
+fn ModelHandover.run(edit self, crew: Str, words: [Str], on_record: Text?, now: Moment) -> Text {
   if crew != @sender and crew != @receiver { return "ERR not_party" }
   if @ending is not none { return "ERR ended {@status()}" }
   match words {
     ["SCAN", _, _, container, seal] => {
       if @scans.has(crew) { return "ERR already_scanned" }
       @scans[crew] = (container, seal)
+      is_another = on_record is not none and on_record != seal
+      if @scans.size == 2 and is_another { @ending = ("seal_changed", now) }
       if Set.of(@scans.values()).size > 1 { @ending = ("seal_mismatch", now) }
       if container != @container { @ending = ("container_mismatch", now) }
     }
@@ -197,14 +200,20 @@ pub fn Model.random_write(self, edit rng: random.Rng, id: Str) -> Text {
   number = max(1, @handovers.size + 1 - [0, 1, 1, 1, 1, 2, 2, 3][rng.below(8)])
   any_container = pick(edit rng, containers)
   right_container = @handovers.get(number - 1)?.container else any_container
+  (right_seal, wrong_seal) = if @seal_on_record(right_container) == "S2" {
+    ("S2", "S1")
+  } else {
+    ("S1", "S2")
+  }
+
   match rng.below(27) {
     0 => "REGISTER {id} {any_container}"
     1..=5 => "OPEN {id} {any_container} {pick(edit rng, crews)}"
     6 => "OPEN {id} {pick(edit rng, ["AKE1", "AKE9"])} nobody"
     7 => "CANCEL {id} {number}"
     8 => "SCAN {id} {number} {any_container} S1"
-    9..=10 => "SCAN {id} {number} {right_container} S2"
-    11..=18 => "SCAN {id} {number} {right_container} S1"
+    9..=10 => "SCAN {id} {number} {right_container} {wrong_seal}"
+    11..=18 => "SCAN {id} {number} {right_container} {right_seal}"
     19..=20 =>
       "RESEAL {id} {any_container} {pick(edit rng, ["S1", "S2"])} {pick(edit rng, reasons)}"
     else => "CONFIRM {id} {number}"

@@ -196,7 +196,7 @@ spec fn asks_for_custody(
 spec fn can_cause(pending: Handover, crew: Crew, step: Step, outcome: Outcome) -> Bool {
   match outcome {
     :transferred => step is :confirm and crew == pending.receiver
-    :seal_mismatch | :container_mismatch => step is :scan(_)
+    :seal_mismatch | :container_mismatch | :seal_changed => step is :scan(_)
     :canceled => step is :cancel and crew == pending.sender
     :declined => step is :cancel and crew == pending.receiver
     :expired => false

@@ -51,7 +51,7 @@ test "any conversation, with any repeats, goes as the model says" (seed: u32) {
 
 test "a long conversation reaches every ending and every refusal" {
   finished = check_conversation(1, 3_000)
-  expect Set.of(finished.handovers.filter_map(it => copy it.ending?.0)).size == 6
+  expect Set.of(finished.handovers.filter_map(it => copy it.ending?.0)).size == 7
 
   refusals = finished.writes.filter(it => it.reply.starts_with("ERR "))
   expect Set.of(refusals.filter_map(it => it.reply.words().get(1))).size == 13

@@ -64,6 +64,7 @@ spec fn ok_for(current: Handover) -> Str {
     some(:canceled) => "OK canceled"
     some(:declined) => "OK declined"
     some(:expired) => "OK expired"
+    some(:seal_changed) => "OK seal_changed"
   }
 }
 
@@ -144,5 +145,6 @@ spec fn refusal_after(outcome: Outcome) -> Str {
     :canceled => "ERR ended canceled"
     :declined => "ERR ended declined"
     :expired => "ERR ended expired"
+    :seal_changed => "ERR ended seal_changed"
   }
 }
