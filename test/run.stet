@@ -1,41 +1,18 @@
 // Runs the built server on real sockets and a real disk. Many pairs of scanners pass containers
-// back and forth at once, with the longest numbers allowed. The server is then killed, and every
-// request is sent again.
+// back and forth at once, and then reseal them, with the longest numbers allowed. The server is
+// then killed, and every request is sent again.
 //
 // It starts in an empty folder, with the program's path in PROGRAM and a free port in PORT.
 import exec
 import net
 import settings
-import streams
 import tasks
+import ./harness { Scanner, sign_in, start_server }
 
 const container_count = 100
 const handovers_each = 101  // This is one more than a page of history.
+const entries_each = 101    // This is one more than a page of seals.
 const crews: List<Text> = ["warehouse", "ramp"]
-
-type Scanner { socket: net.Conn, lines: streams.LineReader }
-
-fn sign_in(port: net.Port, crew: Str) -> Scanner {
-  socket = net.connect("127.0.0.1", port)
-  var scanner = Scanner { socket, lines: streams.LineReader.new_fail_fast(1_024) }
-  scanner.expect_reply("AUTH a-long-token-of-{crew}", "OK {crew}")
-  scanner
-}
-
-fn Scanner.next_line(edit self) -> Text {
-  if not @socket.next_line(edit @lines) { panic("the server hung up") }
-  @lines.line().utf8_lossy()
-}
-
-fn Scanner.ask(edit self, request: Str) -> Text {
-  @socket.add("{request}\n".bytes)
-  @next_line()
-}
-
-fn Scanner.expect_reply(edit self, request: Str, expected: Str) {
-  reply = @ask(request)
-  if reply != expected { panic("{request} got {reply}, and not {expected}") }
-}
 
 // Returns the handovers' numbers. The requests are the same each time that it's called.
 fn pass_back_and_forth(port: net.Port, index: Int) -> List<Text> {
@@ -64,25 +41,25 @@ fn pass_back_and_forth(port: net.Port, index: Int) -> List<Text> {
     }
   }
 
+  reseal(edit sender, container, seal, numbers)
   numbers
 }
 
-fn start_server(port: net.Port) -> exec.Child {
-  program = Env.get("PROGRAM") else panic("PROGRAM isn't set")
-  command = exec.any_program(program, ["--listen", "127.0.0.1:{port}"])
-  tokens = exec.EnvVar {
-    name: "TOKENS",
-    value: "warehouse:a-long-token-of-warehouse,ramp:a-long-token-of-ramp",
+// Fills the log of a container that has been through these handovers under `first_seal`.
+fn reseal(edit holder: Scanner, container: Str, first_seal: Str, handovers: [Text]) {
+  for n in 2..=entries_each {
+    request = "RESEAL {container}{n.zero_pad(32)} {container} {n.zero_pad(64)} unexplained"
+    holder.expect_reply(request, "OK {n}")
   }
 
-  :started(server) = exec.start(command, exec.Start {
-    output: :pipe,
-    error: :inherit,
-    settings: [tokens],
-  }) else panic("the server didn't start")
+  holder.expect_reply("SEALS {container}", "OK 100")
+  crew = crews[handovers_each % 2]
+  for n in reverse 2..=entries_each {
+    holder.expect_entry("{n} {n.zero_pad(64)} {crew} unexplained T {handovers[handovers_each - 1]}")
+  }
 
-  if Exec.stream(server, :output)?.next() is none { panic("the server didn't start") }
-  server
+  holder.expect_reply("SEALS {container} 2", "OK 1")
+  holder.expect_entry("1 {first_seal} {crews[0]} transfer T {handovers[0]}")
 }
 
 fn main() {

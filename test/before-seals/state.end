@@ -1,0 +1,2 @@
+
+20433933 5346 16 2 4012

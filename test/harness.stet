@@ -1,0 +1,53 @@
+// Helpers for the scripts, which start the built server and play its scanners.
+import exec
+import net
+import streams
+
+pub type Scanner { socket: net.Conn, lines: streams.LineReader }
+
+pub fn sign_in(port: net.Port, crew: Str) -> Scanner {
+  socket = net.connect("127.0.0.1", port)
+  var scanner = Scanner { socket, lines: streams.LineReader.new_fail_fast(1_024) }
+  scanner.expect_reply("AUTH a-long-token-of-{crew}", "OK {crew}")
+  scanner
+}
+
+pub fn Scanner.next_line(edit self) -> Text {
+  if not @socket.next_line(edit @lines) { panic("the server hung up") }
+  @lines.line().utf8_lossy()
+}
+
+pub fn Scanner.ask(edit self, request: Str) -> Text {
+  @socket.add("{request}\n".bytes)
+  @next_line()
+}
+
+pub fn Scanner.expect_reply(edit self, request: Str, expected: Str) {
+  reply = @ask(request)
+  if reply != expected { panic("{request} got {reply}, and not {expected}") }
+}
+
+// Reads a line of a log of seals. In `expected`, T stands for its time.
+pub fn Scanner.expect_entry(edit self, expected: Str) {
+  line = @next_line()
+  words = line.split(' ').map(word => if word.has(':') { "T" } else { copy word })
+  if words.join(" ") != expected { panic("the log has {line}, and not {expected}") }
+}
+
+pub fn start_server(port: net.Port) -> exec.Child {
+  program = Env.get("PROGRAM") else panic("PROGRAM isn't set")
+  command = exec.any_program(program, ["--listen", "127.0.0.1:{port}"])
+  tokens = exec.EnvVar {
+    name: "TOKENS",
+    value: "warehouse:a-long-token-of-warehouse,ramp:a-long-token-of-ramp",
+  }
+
+  :started(server) = exec.start(command, exec.Start {
+    output: :pipe,
+    error: :inherit,
+    settings: [tokens],
+  }) else panic("the server didn't start")
+
+  if Exec.stream(server, :output)?.next() is none { panic("the server didn't start") }
+  server
+}

@@ -1,0 +1,49 @@
+// Starts the built server on records from before seals were followed. The program of that time
+// wrote the journal in before-seals/ as it ran the handover in README.md, so never write it again.
+import exec
+import io
+import net
+import settings
+import ./harness { Scanner, sign_in, start_server }
+
+const old_files = embed "before-seals/"
+
+// `scenario` gets the warehouse's scanner and the ramp crew's.
+fn on_old_records<E>(port: net.Port, scenario: fn(edit Scanner, edit Scanner) fails E) {
+  io.make_folders("data")
+  for (name, contents) in old_files { io.save("data/{name}", contents) }
+
+  server = start_server(port)
+  var warehouse = sign_in(port, "warehouse"), ramp = sign_in(port, "ramp")
+  scenario(edit warehouse, edit ramp)
+  if exec.stop(server, :term, 10s) is not :exited(0) { panic("the server didn't stop cleanly") }
+  io.remove_tree("data")
+}
+
+fn main() {
+  port = settings.port("PORT") else panic("PORT isn't set")
+
+  // The old handover and replies are as they were, and the next transfer may have any seal.
+  on_old_records(port, (warehouse, ramp) => {
+    times = "2027-01-06T09:27:55.082Z 2027-01-06T09:27:55.084Z"
+    scans = "AKE12345BA/S-0042 AKE12345BA/S-0042"
+    ramp.expect_reply("STATUS 1", "OK 1 AKE12345BA warehouse ramp transferred {times} {scans}")
+    warehouse.expect_reply("OPEN w2 AKE12345BA ramp", "OK 1")
+
+    ramp.expect_reply("SEALS AKE12345BA", "OK 0")
+    ramp.expect_reply("CONFIRM r2 1", "OK transferred")
+    ramp.expect_reply("OPEN r3 AKE12345BA warehouse", "OK 2")
+    ramp.expect_reply("SCAN r4 2 AKE12345BA S-0099", "OK awaiting_scans")
+    warehouse.expect_reply("SCAN w4 2 AKE12345BA S-0099", "OK awaiting_confirmation")
+    warehouse.expect_reply("CONFIRM w5 2", "OK transferred")
+    ramp.expect_reply("SEALS AKE12345BA", "OK 1")
+    ramp.expect_entry("1 S-0099 ramp transfer T 2")
+  })
+
+  // The old handover's seal isn't on record, but an entry still names that handover.
+  on_old_records(port, (warehouse, ramp) => {
+    ramp.expect_reply("RESEAL r3 AKE12345BA S-0042 inspected", "OK 1")
+    warehouse.expect_reply("SEALS AKE12345BA", "OK 1")
+    warehouse.expect_entry("1 S-0042 ramp inspected T 1")
+  })
+}
