@@ -72,18 +72,46 @@ pub State is saved_state.Stored {
     receipts_are_final = after.receipts.all_old_rows(before.receipts, _ => false)
     tx.guard_rule("a receipt is never changed or removed", receipts_are_final)
 
+    seal_is_kept = after.containers.all_changes(before.containers, (number, was, now) => {
+      if was is some(from) and now is some(to) and from.holder != to.holder {
+        was_scanned_as_recorded(before, after, number, from)
+      } else {
+        true
+      }
+    })
+
+    tx.guard_rule("a container changes hands only under its seal on record", seal_is_kept)
+
+    holder_reseals = after.containers.all_changes(before.containers, (number, was, now) => {
+      if was is some(from) and now is some(to) and from.seal_count != to.seal_count {
+        was_sealed_by_holder(after, number, from, to)
+      } else {
+        true
+      }
+    })
+
+    tx.guard_rule("only the holder changes the seal on record, between handovers", holder_reseals)
+
+    entries_are_final = after.seals.all_old_rows(before.seals, _ => false)
+    tx.guard_rule("an entry in a log of seals is never changed or removed", entries_are_final)
+
     // No command or job can break a rule. Only the tests that break one on purpose skip this.
     if not tx.skips_proof {
       proved require if before.is_valid() { after.is_valid() }
       proved require if before.is_valid() { custody_is_earned }
-      proved require holder_opens and endings_are_final and receipts_are_final
+      proved require if before.is_valid() { seal_is_kept }
+      proved require if before.is_valid() { holder_reseals }
+      proved require holder_opens and endings_are_final and receipts_are_final and entries_are_final
     }
   }
 }
 
-// The two tables agree on which handovers are open.
+// The tables agree on which handovers are open, and on each container's seal on record.
 pub spec fn State.is_valid(self) -> Bool {
-  @open_handovers_are_named() and @named_handovers_are_open()
+  @open_handovers_are_named()
+    and @named_handovers_are_open()
+    and @logs_are_counted()
+    and @agreed_seals_are_on_record()
 }
 
 // Every open handover is from its container's holder, and is the one that the container names. So
@@ -105,6 +133,34 @@ spec fn State.named_handovers_are_open(self) -> Bool {
       @handovers.row(id) is some(row) and row.container == number and row.ending is none
     }
   }
+}
+
+// A log has just the entries that its container counts, so the count leads to the newest.
+spec fn State.logs_are_counted(self) -> Bool {
+  every number: ContainerNumber {
+    every n: Int {
+      (@seals.row((number, n)) is not none)
+        == (@containers.row(number) is some(container) and 1 <= n <= container.seal_count)
+    }
+  }
+}
+
+// A handover that can be confirmed has the seal on record, if its container has one.
+spec fn State.agreed_seals_are_on_record(self) -> Bool {
+  every id: HandoverId {
+    if @handovers.row(id) is some(row)
+        and row.ending is none
+        and row.sender_scan is some(sent)
+        and row.receiver_scan is not none
+        and @newest_entry(row.container) is some(entry) {
+      sent.seal == entry.seal
+    }
+  }
+}
+
+pub spec fn State.newest_entry(self, number: ContainerNumber) -> SealEntry? {
+  container = @containers.row(number) else return none
+  @seals.row((number, container.seal_count))
 }
 
 pub proof fn new_state_is_valid() { claim State {}.is_valid() }
@@ -130,4 +186,34 @@ fn was_handed_over(
 fn was_opened_by_holder(after: State, id: HandoverId, opened: Handover) -> Bool {
   container = after.containers.get(opened.container) else return false
   container.holder == opened.sender and container.open_handover == id
+}
+
+// Whether both sides of the container's open handover scanned its seal on record, if it had one.
+fn was_scanned_as_recorded(
+  before: State,
+  after: State,
+  number: ContainerNumber,
+  from: Container,
+) -> Bool {
+  seal = before.seal_on_record(number) else return true
+  id = from.open_handover else return false
+  now = after.handovers.get(id) else return false
+  now.sender_scan?.seal == seal and now.receiver_scan?.seal == seal
+}
+
+// Whether the log gained one entry in the holder's name: its first, as the container changed hands,
+// or a new seal with no handover open.
+fn was_sealed_by_holder(
+  after: State,
+  number: ContainerNumber,
+  from: Container,
+  to: Container,
+) -> Bool {
+  entry = after.seals.get((number, to.seal_count)) else return false
+  is_timely = match entry.reason {
+    :transfer => from.seal_count == 0 and to.holder != from.holder
+    :reseal(_) => to.holder == from.holder and to.open_handover is none
+  }
+
+  to.seal_count == from.seal_count + 1 and entry.crew == from.holder and is_timely
 }

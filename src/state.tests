@@ -17,6 +17,10 @@ fn is_allowed(make_edit: fn(edit Desk)) -> Bool {
     if id < 3 { office.write(to, "CONFIRM", "{id}") }
   }
 
+  is_allowed_at(office, make_edit)
+}
+
+fn is_allowed_at(take office: Desk, make_edit: fn(edit Desk)) -> Bool {
   before = copy office.state
   var tx = saved_state.fake_tx("", office.now)
   make_edit(edit office)
@@ -25,7 +29,10 @@ fn is_allowed(make_edit: fn(edit Desk)) -> Bool {
 }
 
 fn give(edit office: Desk, number: ContainerNumber, holder: Crew) {
-  office.state.containers.put(number, Container { holder })
+  expect office.state.containers.update(number, container => {
+    container.holder = holder
+    container.open_handover = none
+  })
 }
 
 test "a container changes hands only by its own handover, and only to the receiver" {
@@ -55,4 +62,52 @@ test "a handover can't be opened by another crew, or beside one that's open" {
 test "an ended handover and a receipt can't be removed" {
   expect not is_allowed(office => office.state.handovers.remove(HandoverId(1)))
   expect not is_allowed(office => office.state.receipts.remove(("warehouse", "auto-1")))
+}
+
+test "a container doesn't change hands under another seal, even if both sides scanned it" {
+  var office = Desk {}
+  office.write("warehouse", "REGISTER", "AKE1")
+  office.write("warehouse", "RESEAL", "AKE1 S1 packed")
+  office.write("warehouse", "OPEN", "AKE1 ramp")
+
+  // These scans are taken as if no seal were on record.
+  seal: SealNumber = each("S1", "S2")
+  expect office.state.handovers.update(HandoverId(1), pending => {
+    scan = handover.Scan { container: "AKE1", seal }
+    for crew in ["warehouse", "ramp"] { pending.take_step(crew, :scan(scan), none, office.now) }
+  })
+
+  expect is_allowed_at(office, it => it.write("ramp", "CONFIRM", "1")) == (seal == "S1")
+}
+
+fn add_entry(edit office: Desk, number: ContainerNumber, crew: Crew, reason: seals.Reason) {
+  var container = office.state.containers.get(number) else panic("it's registered")
+  container.seal_count += 1
+  entry = SealEntry { seal: "S2", crew, reason, at: office.now, handover: none }
+  office.state.seals.insert((number, container.seal_count), entry)
+  office.state.containers.put(number, container)
+}
+
+test "the seal on record changes only by a new entry from the holder, between handovers" {
+  expect is_allowed(office => add_entry(edit office, "AKE2", "warehouse", :reseal(:packed)))
+  expect not is_allowed(office => add_entry(edit office, "AKE2", "ramp", :reseal(:packed)))
+  expect not is_allowed(office => add_entry(edit office, "AKE2", "warehouse", :transfer))
+  expect not is_allowed(office => add_entry(edit office, "AKE1", "warehouse", :reseal(:packed)))
+  for reason in [seals.Reason.transfer, :reseal(:packed)] {
+    expect not is_allowed(office => {
+      office.write("ramp", "CONFIRM", "3")
+      add_entry(edit office, "AKE1", "warehouse", reason)
+    })
+  }
+
+  expect not is_allowed(office => {
+    expect office.state.containers.update("AKE1", container => { container.seal_count = 0 })
+  })
+}
+
+test "an entry in a log of seals can't be changed or removed" {
+  expect not is_allowed(office => office.state.seals.remove(("AKE1", 1)))
+  expect not is_allowed(office => {
+    expect office.state.seals.update(("AKE1", 1), entry => { entry.seal = "S2" })
+  })
 }
