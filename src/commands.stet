@@ -121,6 +121,9 @@ pub fn expire_if_overdue(edit state: State, id: HandoverId, now: Moment) {
     }
   }
 
+  // Nor does it change a log of seals.
+  claim identical(state.seals, (old state).seals)
+
   var current = state.handovers.get(id) else return
   if not current.is_overdue(now) { return }
   current.expire()

@@ -19,6 +19,26 @@ pub data Scanning {
 
 // Returns the state after that request, or none if the handover isn't open then.
 fn after_scan(state: State, policy: Policy, scanning: Scanning, seal: SealNumber) -> State? {
+  // A scan that leaves its handover open changes no container, log of seals or other handover.
+  claim if result is some(scanned) {
+    identical(scanned.containers, state.containers)
+      and identical(scanned.seals, state.seals)
+      and scanned.handovers.differs_only_at(state.handovers, scanning.handover)
+  }
+
+  // Whether it's recorded doesn't depend on its seal.
+  spec is_new = state.receipts.row((scanning.crew, scanning.id)) is none
+  claim if result is some(scanned) {
+    state.handovers.row(scanning.handover) is some(was)
+      and scanned.handovers.row(scanning.handover) is some(current)
+      and current.ending is none
+      and current.has_terms_of(was)
+      and (current.sender_scan is not none)
+        == (was.sender_scan is not none or (is_new and scanning.crew == was.sender))
+      and (current.receiver_scan is not none)
+        == (was.receiver_scan is not none or (is_new and scanning.crew == was.receiver))
+  }
+
   Scanning { crew, id, handover: number, container, at } = scanning
   command = Command.step(number, :scan(Scan { container, seal }))
   var after = copy state
@@ -40,6 +60,9 @@ pub fn queries_hide_seal(
 
   // A proof can't compare two walks of a disk table's index, so `records_hide_scans` covers this.
   if query is :history(_, _) { return true }
+
+  // Nor can it compare two pages of a log, so `after_scan` claims that the logs are untouched.
+  if query is :seals(_, _) { return true }
 
   one = after_scan(state, policy, scanning, seal) else return true
   other = after_scan(state, policy, scanning, other_seal) else return true

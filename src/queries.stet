@@ -30,6 +30,13 @@ pub fn answer(state: State, query: Query) -> Text {
     any history(_, _, _) returned records { result == page(records) }
   }
 
+  // A log of seals shows nothing but its entries.
+  claim if query is :seals(number, before) and state.containers.row(number) is not none {
+    any seal_log(_, asked, below) returned entries {
+      asked == number and below == before and result == page(entries)
+    }
+  }
+
   match query {
     :holder(number) => {
       container = state.containers.get(number) else return Refusal.unknown_container.reply()
@@ -83,9 +90,19 @@ fn describe_scan(owner: Handover, scan: Scan?) -> Text {
 
 // Returns one page of a container's log of seals, newest first.
 fn seal_log(state: State, number: ContainerNumber, before: Int?) -> List<Text> {
+  claim every line in result {
+    any n: Int {
+      state.seals.row((number, n)) is some(entry) and line == describe_entry(n, entry)
+    }
+  }
+
   all = state.seals.all().under(number)
   wanted = if before is some(end) { all.before((number, end)) } else { all }
   entries = wanted.reversed().limit(records_per_page).to_list()
+  prove every (key, entry) in entries {
+    key.0 == number and state.seals.row((number, key.1)) == entry
+  }
+
   entries.map(((key, entry)) => describe_entry(key.1, entry))
 }
 

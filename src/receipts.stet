@@ -5,6 +5,7 @@ import ./handover { Handover, Outcome, Scan, Step }
 import ./names { ContainerNumber, Crew, HandoverId, RequestId }
 import ./protocol { Command }
 import ./replies
+import ./seals { SealEntry }
 import ./state { Receipt, State }
 
 // Returns none if the crew hasn't used this ID.
@@ -108,6 +109,49 @@ pub fn run_once(
     }
   }
 
+  // No crew takes a container under any seal but the one on record, and it has one afterward.
+  claim if (old state).is_valid() {
+    every number: HandoverId {
+      if state.handovers.row(number) is some(ended)
+          and ended.ending?.outcome == :transferred
+          and (old state).handovers.row(number) != ended {
+        state.newest_entry(ended.container) is some(entry)
+          and ended.receiver_scan?.seal == entry.seal
+          and (if (old state).newest_entry(ended.container) is some(was) { was == entry })
+      }
+    }
+  }
+
+  // No crew is blamed for a changed seal unless both sides scanned one that isn't on record.
+  claim every number: HandoverId {
+    if state.handovers.row(number) is some(ended)
+        and ended.ending?.outcome == :seal_changed
+        and (old state).handovers.row(number) != ended {
+      ended.sender_scan is some(scan)
+        and ended.receiver_scan == scan
+        and scan.container == ended.container
+        and (old state).newest_entry(ended.container) is some(entry)
+        and entry.seal != scan.seal
+    }
+  }
+
+  // A new entry is the next in its log, and says truly who put that seal on record, when and why.
+  claim if (old state).is_valid() {
+    every number: ContainerNumber {
+      every n: Int {
+        if (old state).seals.row((number, n)) is none
+            and state.seals.row((number, n)) is some(entry) {
+          (old state).containers.row(number) is some(was)
+            and n == was.seal_count + 1
+            and entry.crew == was.holder
+            and entry.at == now
+            and not result.starts_with("ERR ")
+            and can_add(old state, crew, command, number, entry)
+        }
+      }
+    }
+  }
+
   spec is_new = (old state).receipts.row((crew, id)) is none
 
   // A first reply that isn't a refusal says what was done, and that's on record.
@@ -166,8 +210,14 @@ pub fn run_once(
   }
 
   prove if command is :register(_) { is_true }
+  prove if command is :open(number, _)
+      and (old state).containers.row(number)?.open_handover is none {
+    is_true
+  }
+
   prove if command is :open(_, _) { is_true }  // `already_open` needs the state to be valid.
   prove if command is :step(_, _) { is_true }
+  prove if command is :reseal(_, _, _) { is_true }
 
   state.receipts.insert((crew, id), Receipt { command, reply })
   reply
@@ -200,6 +250,31 @@ spec fn can_cause(pending: Handover, crew: Crew, step: Step, outcome: Outcome) -
     :canceled => step is :cancel and crew == pending.sender
     :declined => step is :cancel and crew == pending.receiver
     :expired => false
+  }
+}
+
+// Whether the command confirms a transfer under the container's first seal, or is that crew's own
+// RESEAL with a new one, at a time when any handover is over.
+spec fn can_add(
+  state: State,
+  crew: Crew,
+  command: Command,
+  number: ContainerNumber,
+  entry: SealEntry,
+) -> Bool {
+  open_handover = state.containers.row(number)?.open_handover
+  match entry.reason {
+    :transfer => state.newest_entry(number) is none
+      and open_handover is some(id)
+      and command == :step(id, :confirm)
+      and entry.handover == id
+      and state.handovers.row(id)?.sender_scan?.seal == entry.seal
+    :reseal(reason) => command == :reseal(number, entry.seal, reason)
+      and crew == entry.crew
+      and state.newest_entry(number)?.seal != entry.seal
+      and (if open_handover is some(id) {
+        state.handovers.row(id) is some(pending) and entry.at >= pending.deadline
+      })
   }
 }
 

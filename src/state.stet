@@ -36,6 +36,8 @@ pub type State {
 pub State is store.Tables
 
 pub fn State.seal_on_record(self, number: ContainerNumber) -> SealNumber? {
+  claim result == @newest_entry(number)?.seal
+
   container = try @containers.get(number)
   @seals.get((number, container.seal_count))?.seal
 }
