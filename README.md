@@ -21,6 +21,10 @@ original replies.
 Connections aren't encrypted, so keep the server on a private network or behind a TLS proxy. Records
 are kept for good, and take about 300 MB of disk for a million writes.
 
+Records from before seals were followed still open, and their containers have no seal on record until
+their next transfer or `RESEAL`. Back them up first, since the older program refuses records that
+have seals.
+
 ## A handover
 Connect twice, as with `nc 127.0.0.1 7400`.
 
@@ -124,28 +128,42 @@ These hold for every write that the server applies to its records, starting from
   container, its crews and its deadline never change.
 - A handover that ends before its deadline is recorded with the true cause and time: the receiver's
   confirmation, a scan that disagreed, or a `CANCEL` from the side that the status names.
-- Expiry ends only a handover that's overdue, and never moves custody.
+- Expiry ends only a handover that's overdue, and never moves custody or changes a log of seals.
+
+**The seal on record**
+- A container that has a seal on record changes hands only under that seal. After any transfer, the
+  seal on record is the one that both sides scanned.
+- A handover ends as `seal_changed` only if both sides scanned its container and the same seal, and
+  another was on record. Such scans never leave it open.
+- An entry is never changed or removed, and a repeat or a refusal adds none. A new one has the next
+  number, the holder's name and the request's time.
+- An entry with the reason `transfer` is its log's first, and has the seal and the number of the
+  handover that was just confirmed. Any other has the seal and the reason from the holder's own
+  `RESEAL`. That seal wasn't the one on record, and any handover had ended or reached its deadline.
 
 **Replies**
 - A repeat changes nothing, and gets the reply that was saved with the original. Any other request
   with that id changes nothing, and gets `ERR id_reused`. Saved replies and ended handovers are never
   changed or removed.
-- A first `OK` is true: the container is registered, the handover with that number is open, or the
-  scan, confirmation or cancellation is on record and the status is the handover's.
+- A first `OK` is true: the container is registered, the handover with that number is open, the entry
+  with that number is new and is the log's newest, or the scan, confirmation or cancellation is on
+  record and the status is the handover's.
 - A first reply is `OK transferred` exactly when custody has just passed to that crew by a handover,
   and it's `OK awaiting_confirmation` only if both sides' scans agree with the one just sent.
 - A first refusal is one from the first table of errors, and its reason is true, so a fair request
   isn't refused. It changes no holder or handover, except that it may save an expiry.
 - `HOLDER` gives the holder and the open handover that are on record. `STATUS` is built from the
-  handover that it names, and a `HISTORY` from nothing but stored handovers' records.
+  handover that it names, a `HISTORY` from nothing but stored handovers' records, and a `SEALS` from
+  nothing but that container's entries.
 
 **Hidden seals**
 - While a handover is open, its record doesn't depend on what was scanned, and nor does the reply to
-  any `HOLDER` or `STATUS`.
+  any `HOLDER` or `STATUS`. A scan that leaves it open changes no log of seals.
 - The reply to a write doesn't depend on the seals in an open handover either, except that a side's
   one scan is told whether it matches.
 - This doesn't show that a crew looked at the seal. Either side can end a handover, read the other's
-  seal in its record, and send that in the next one.
+  seal in its record, and send that in the next one. And anyone can read the seal on record, which is
+  the one that both sides scanned if the handover is `awaiting_confirmation`.
 
 **Sessions**
 - A connection runs no query or write until a token has been accepted. Each is the one that was
@@ -158,21 +176,24 @@ They take the libraries' word for what the store saves and reads, and for whose 
 say nothing of a request that panics, which gets no `OK` and saves nothing, or of how long a reply
 takes. They end before a reply is written to the connection.
 
-**Also checked at run time,** on every change to the store: a holder changes only by a transfer, only
-the holder opens a handover, and ended handovers and saved replies are never changed. That containers
-and handovers agree on which are open is proved of every change, but isn't checked in the records
-that the server finds when it starts.
+**Also checked at run time,** on every change to the store: a holder changes only by a transfer under
+any seal on record, only the holder opens a handover, a new seal on record is in the holder's name and
+leaves no handover open, and ended handovers, saved replies and entries are never changed. That the
+tables agree, on which handovers are open and on each log's length and seal, is proved of every
+change, but isn't checked in the records that the server finds when it starts.
 
-**Only tested:** reading and parsing lines, the settings, timeouts and the quota; that a record shows
-the right fields; which handovers a `HISTORY` finds, and their order; which reason is given if several
-are true; that the server uses the right time, and expires a handover by itself; races between
-scanners; and that replies stay true through crashes, power failures and a full disk. The replies in
-random conversations are compared with a plain model's, word for word. So are the whole server's,
-apart from their times.
+**Only tested:** reading and parsing lines, the settings, timeouts and the quota; that a record or an
+entry shows the right fields; which handovers a `HISTORY` finds and which entries a `SEALS` finds, and
+their order; which handover a `RESEAL`'s entry names; which reason is given if several are true; that
+the server uses the right time, and expires a handover by itself; that older records still open; races
+between scanners; and that replies stay true through crashes, power failures and a full disk. The
+replies in random conversations are compared with a plain model's, word for word. So are the whole
+server's, apart from their times. That `RESEAL` and `SEALS` don't slow down was only measured by hand,
+up to 300,000 entries and 100,000 handovers of one container.
 
 ## The code
 In src/, main.stet starts the server and talk.stet handles each connection, with protocol.stet to
 parse its lines. A write goes through receipts.stet, which catches repeats, to commands.stet, and a
-read goes to queries.stet. handover.stet has the rules for one handover, and state.stet has the
-tables and the rules for every change to them. replies.stet and privacy.stet are only for proofs, and
-model.tests is the plain model.
+read goes to queries.stet. handover.stet has the rules for one handover, seals.stet has a log's
+entries, and state.stet has the tables and the rules for every change to them. replies.stet and
+privacy.stet are only for proofs, and model.tests is the plain model.
