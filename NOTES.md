@@ -26,16 +26,12 @@ None.
   a token again.
 - When the server is full, any new connection, even one with no token, can take the place of a scanner
   that's been silent for 5 seconds, which then has to reconnect.
-- A container's first transfer puts the agreed seal on record, in the sender's name, unless it has one
-  already. Handovers add no other entries to its log.
-- Only the second scan is compared with the seal on record, and only if the two scans agree. If that
-  seal is another, the handover ends as `seal_changed`, and custody stays.
+- Only the second scan is compared with the seal on record, and only if the two scans agree.
 - A `RESEAL` is refused for the first that's true of `unknown_container`, `not_holder`, `already_open`
   and `same_seal`. An earlier seal, or another container's, is allowed.
 - A handover that has reached its deadline doesn't block a `RESEAL`, which saves its expiry.
 - An entry names the container's latest handover, however that ended, even one from before seals were
   followed. Its time is the server's clock, so only the entries' numbers give their order for certain.
-- A container from before seals were followed has none on record until its next transfer or `RESEAL`.
 - `RESEAL` and `SEALS` don't slow down as a container's log or history grows.
 - Custody belongs to a crew, so any of its scanners can carry on with a handover that another began.
 - A scan of the wrong container ends the handover even if it was a slip. The holder opens a new one.
