@@ -100,6 +100,11 @@ pub fn writes_hide_seal(
 
   // The proof is too long unless it takes one kind of command at a time.
   prove if command is :register(_) { is_hidden }
+  prove if command is :open(container, _)
+      and state.containers.row(container)?.open_handover != number {
+    is_hidden
+  }
+
   prove if command is :open(_, _) and now < one.deadline { is_hidden }
   prove if command is :open(container, _) and container == one.container { is_hidden }
   prove if command is :open(_, _) { is_hidden }
