@@ -1,7 +1,11 @@
 # Notes
 
 ## Open questions
-None.
+- **Should `TRACE` find an open handover by another crew's scan?** Its ticket counts every scan, but
+  a side could then try seals until the handover was listed, and send the other's without looking at
+  the container. That would break rule 9, so here an open handover is found only by a crew's own
+  scan. It's hidden from crews that have no part in it too, as the scans in its record are. Everyone
+  finds it once it has ended, which is by its deadline.
 
 ## Rules that must always hold
 1. Every registered container has exactly one holder, at every moment.
@@ -20,6 +24,8 @@ None.
 11. Once a container has a seal on record, only its holder's own `RESEAL` changes it, and never
     during a handover.
 12. An entry in a log of seals is never changed or removed, and a repeat never adds one.
+13. Every handover that `TRACE` lists has a scan of exactly that seal, and is in the reply only once.
+14. `TRACE` changes nothing.
 
 ## Other rules
 - Nobody can override custody. If a holder's crew no longer exists, the operator has to give its name
@@ -33,6 +39,10 @@ None.
 - An entry names the container's latest handover, however that ended, even one from before seals were
   followed. Its time is the server's clock, so only the entries' numbers give their order for certain.
 - `RESEAL` and `SEALS` don't slow down as a container's log or history grows.
+- `TRACE` gives the newest 100 handovers in which either side scanned the seal, on any container, even
+  the wrong one, and even from before there was a `TRACE`. A `RESEAL` or a refused scan doesn't count.
+- An open handover that `TRACE` hides from a crew takes no place in its page or its count.
+- `TRACE` doesn't slow down as the records grow.
 - Custody belongs to a crew, so any of its scanners can carry on with a handover that another began.
 - A scan of the wrong container ends the handover even if it was a slip. The holder opens a new one.
 - Seals are compared exactly, so case and leading zeros matter.
