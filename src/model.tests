@@ -61,7 +61,7 @@ fn Model.add_entry(edit self, container: Str, seal: Str, crew: Str, reason: Str)
 
 fn number_in(word: Str) -> Int { word.to_int() else panic("it's a number") }
 
-// Returns the exact reply to a HOLDER, a STATUS, a HISTORY or a SEALS.
+// Returns the exact reply to a HOLDER, a STATUS, a HISTORY, a SEALS or a TRACE.
 pub fn Model.query(self, request: Str) -> Text {
   match request.words().list()[..] {
     ["HOLDER", container] => {
@@ -80,6 +80,8 @@ pub fn Model.query(self, request: Str) -> Text {
     ["HISTORY", container, before] => @history(container, number_in(before))
     ["SEALS", container] => @seals(container, Int.max_value())
     ["SEALS", container, before] => @seals(container, number_in(before))
+    ["TRACE", seal] => @trace_seal(seal, Int.max_value())
+    ["TRACE", seal, before] => @trace_seal(seal, number_in(before))
     else => panic("it's a query")
   }
 }
@@ -96,6 +98,15 @@ fn Model.seals(self, container: Str, before: Int) -> Text {
   found = @entries.filter(it => it.container == container and it.number < before)
   page = found.last_items(100).reversed()
   "OK {page.size}{page.map(it => "\n{it.line}").join("")}"
+}
+
+fn Model.trace_seal(self, seal: Str, before: Int) -> Text {
+  found = @handovers.filter(it => {
+    it.number < before and it.ending is not none and it.scans.any((_, scan) => scan.1 == seal)
+  })
+
+  page = found.last_items(100).reversed()
+  "OK {page.size}{page.map(it => "\n{it.record()}").join("")}"
 }
 
 // Returns the exact reply to a write, which may be a repeat.
@@ -230,5 +241,7 @@ pub fn Model.random_queries(self, edit rng: random.Rng) -> List<Text> {
     "HISTORY {pick(edit rng, containers)} {rng.below(@handovers.size + 2)}",
     "SEALS {pick(edit rng, containers)}",
     "SEALS {pick(edit rng, containers)} {rng.below(@entries.size + 2)}",
+    "TRACE {pick(edit rng, ["S1", "S2"])}",
+    "TRACE {pick(edit rng, ["S1", "S2", "S"])} {rng.below(@handovers.size + 2)}",
   ]
 }

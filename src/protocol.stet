@@ -10,6 +10,7 @@ pub type Query =
   | status(HandoverId)
   | history(container: ContainerNumber, before: HandoverId?)
   | seals(container: ContainerNumber, before: Int?)
+  | trace(seal: SealNumber, before: HandoverId?)
 
 pub type Command =
   | register(ContainerNumber)
@@ -42,6 +43,8 @@ pub fn parse(line: [u8]) -> Request {
       :query(:history(parse_container(container), parse_handover(before)))
     ["SEALS", container] => :query(:seals(parse_container(container), none))
     ["SEALS", container, before] => :query(:seals(parse_container(container), parse_number(before)))
+    ["TRACE", seal] => :query(:trace(parse_seal(seal), none))
+    ["TRACE", seal, before] => :query(:trace(parse_seal(seal), parse_handover(before)))
     [word, ..] if is_command(word) => fail ParseError.bad_arguments
     else => fail ParseError.unknown_command
   }
@@ -49,7 +52,7 @@ pub fn parse(line: [u8]) -> Request {
 
 fn is_command(word: Str) -> Bool {
   word is "AUTH" | "REGISTER" | "OPEN" | "SCAN" | "CONFIRM" | "CANCEL" | "RESEAL" | "HOLDER"
-    | "STATUS" | "HISTORY" | "SEALS"
+    | "STATUS" | "HISTORY" | "SEALS" | "TRACE"
 }
 
 fn parse_id(word: Str) -> RequestId { RequestId.of(word) else fail ParseError.bad_arguments }

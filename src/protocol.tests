@@ -26,6 +26,13 @@ test "a malformed argument is refused" {
     "SEALS ake1",
     "SEALS AKE1 -1",
     "SEALS AKE1 2 1",
+    "TRACE",
+    "TRACE Sé",
+    "TRACE {"S".repeat(65)}",
+    "TRACE S1 x",
+    "TRACE S1 -1",
+    "TRACE S1 9223372036854775808",
+    "TRACE S1 2 1",
   )
   expect parse(line) fails :bad_arguments
 }
@@ -56,4 +63,5 @@ test "a seal and an ID keep their case, their leading zeros and their last chara
   expect parse("SCAN {word} 1 AKE1 {word}")
     == :write(word, :step(HandoverId(1), :scan(Scan { container: "AKE1", seal: word })))
   expect parse("RESEAL {word} AKE1 {word} packed") == :write(word, :reseal("AKE1", word, :packed))
+  expect parse("TRACE {word} 7") == :query(:trace(word, HandoverId(7)))
 }

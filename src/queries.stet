@@ -1,6 +1,6 @@
 // The requests that only read. Any crew that has signed in may make them.
 import ./handover { Handover, Scan }
-import ./names { ContainerNumber, HandoverId }
+import ./names { ContainerNumber, HandoverId, SealNumber }
 import ./protocol { Query }
 import ./refusal { Refusal }
 import ./seals { SealEntry }
@@ -54,6 +54,8 @@ pub fn answer(state: State, query: Query) -> Text {
       if not state.containers.has(number) { return Refusal.unknown_container.reply() }
       page(seal_log(state, number, before))
     }
+    :trace(seal, before) =>
+      page(handovers_with_seal(state, seal, before).map(((id, found)) => describe(id, found)))
   }
 }
 
@@ -74,6 +76,16 @@ fn history(state: State, number: ContainerNumber, before: HandoverId?) -> List<T
   all = state.handovers.all_with_key(it => it.container, number)
   wanted = if before is some(id) { all.before(id) } else { all }
   wanted.reversed().limit(records_per_page).to_list().map(((id, found)) => describe(id, found))
+}
+
+// Returns one page of the ended handovers in which the seal was scanned, newest first.
+fn handovers_with_seal(
+  state: State,
+  seal: SealNumber,
+  before: HandoverId?,
+) -> List<(HandoverId, Handover)> {
+  ended = state.handovers.all_with_key(it => it.ended_seal, seal)
+  ended.before(before).reversed().limit(records_per_page).to_list()
 }
 
 pub fn describe(id: HandoverId, it: Handover) -> Text {

@@ -84,6 +84,44 @@ test "a long log comes in pages of 100, and has just that container's entries" {
   expect office.send("airline", "SEALS AKE1 {each(0, 1)}") == "OK 0"
 }
 
+// Returns the numbers of the handovers that a TRACE lists, once it has checked their records.
+fn traced(edit office: Desk, crew: Crew, arguments: Str) -> List<Int> {
+  reply = office.send(crew, "TRACE {arguments}")
+  records = reply.lines()[1..]
+  expect reply.lines()[0] == "OK {records.size}"
+  for record in records {
+    expect office.send(crew, "STATUS {record.cut(' ').0}") == "OK {record}"
+  }
+
+  records.map(record => record.cut(' ').0.to_int() else panic("a record begins with its number"))
+}
+
+test "a TRACE compares seals exactly, and leaves out a scan that was refused" {
+  var office = with_open_handover()
+  office.write("warehouse", "SCAN", "1 AKE1 S01")
+  expect office.send("warehouse", "SCAN again 1 AKE1 S2") == "ERR already_scanned"
+  office.write("ramp", "CANCEL", "1")
+  expect traced(edit office, "airline", "S01") == [1]
+  expect traced(edit office, "airline", each("S0", "S011", "S1", "s01", "AKE1/S01", "S2")) == []
+}
+
+test "a seal's handovers come in pages of 100" {
+  var office = Desk {}
+  office.write("warehouse", "REGISTER", "AKE1")
+  var from: Crew = "warehouse", to: Crew = "ramp"
+  for id in 1..=101 {
+    office.write(from, "OPEN", "AKE1 {to}")
+    for crew in [from, to] { office.write(crew, "SCAN", "{id} AKE1 S-7") }
+    office.write(to, "CONFIRM", "{id}")
+    swap(edit from, edit to)
+  }
+
+  newest = List.filled_by(100, n => 101 - n)
+  expect traced(edit office, "ramp", each("S-7", "S-7 102", "S-7 9223372036854775807")) == newest
+  expect traced(edit office, "ramp", "S-7 2") == [1]
+  for before in 0..=1 { expect traced(edit office, "ramp", "S-7 {before}") == [] }
+}
+
 test "asking about something unknown is refused" {
   var office = with_open_handover()
   expect office.send("ramp", "STATUS {each(0, 2)}") == "ERR unknown_handover"

@@ -13,12 +13,23 @@ pub data Container {
   seal_count: Size = 0,  // The entries in its log of seals are numbered from 1 to this.
 }
 
-pub data HandoverIndexes { container: store.Index<ContainerNumber>, deadline: store.Due }
+pub data HandoverIndexes {
+  container: store.Index<ContainerNumber>,
+  deadline: store.Due,
+  ended_seal: store.Index<SealNumber>,  // An open handover's seals aren't for everyone to look up.
+}
 
 pub HandoverIndexes is store.Indexes<HandoverId, Handover> {
   fn add_keys(edit self, _id: HandoverId, row: Handover) {
     @container.add(row.container)
-    if row.is_open() { @deadline.add(row.deadline) }
+    if row.is_open() {
+      @deadline.add(row.deadline)
+    } else {
+      if row.sender_scan is some(sent) { @ended_seal.add(sent.seal) }
+      if row.receiver_scan is some(got) and got.seal != row.sender_scan?.seal {
+        @ended_seal.add(got.seal)
+      }
+    }
   }
 }
 
