@@ -15,7 +15,7 @@ pub fn policy() -> Policy {
 pub fn Desk.send(edit self, crew: Crew, line: Str) -> Text {
   match protocol.parse(line) catch e { panic("{e}") } {
     :sign_in(_) => panic("a desk has no sessions")
-    :query(query) => queries.answer(@state, query)
+    :query(query) => queries.answer(@state, crew, query)
     :write(id, command) => receipts.run_once(edit @state, policy(), crew, id, command, @now)
   }
 }

@@ -652,7 +652,7 @@ test "any conversation goes as the model says, through restarts and expiry" (see
       expect ask(earlier.crew, earlier.request) == earlier.reply
 
       query = pick(edit rng, expected.random_queries(edit rng))
-      expect without_times(ask(crew, query)) == without_times(expected.query(query))
+      expect without_times(ask(crew, query)) == without_times(expected.query(crew, query))
     }
   })
 }

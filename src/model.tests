@@ -62,7 +62,7 @@ fn Model.add_entry(edit self, container: Str, seal: Str, crew: Str, reason: Str)
 fn number_in(word: Str) -> Int { word.to_int() else panic("it's a number") }
 
 // Returns the exact reply to a HOLDER, a STATUS, a HISTORY, a SEALS or a TRACE.
-pub fn Model.query(self, request: Str) -> Text {
+pub fn Model.query(self, crew: Str, request: Str) -> Text {
   match request.words().list()[..] {
     ["HOLDER", container] => {
       holder = @holder(container) else return "ERR unknown_container"
@@ -80,8 +80,8 @@ pub fn Model.query(self, request: Str) -> Text {
     ["HISTORY", container, before] => @history(container, number_in(before))
     ["SEALS", container] => @seals(container, Int.max_value())
     ["SEALS", container, before] => @seals(container, number_in(before))
-    ["TRACE", seal] => @trace_seal(seal, Int.max_value())
-    ["TRACE", seal, before] => @trace_seal(seal, number_in(before))
+    ["TRACE", seal] => @trace_seal(crew, seal, Int.max_value())
+    ["TRACE", seal, before] => @trace_seal(crew, seal, number_in(before))
     else => panic("it's a query")
   }
 }
@@ -100,9 +100,10 @@ fn Model.seals(self, container: Str, before: Int) -> Text {
   "OK {page.size}{page.map(it => "\n{it.line}").join("")}"
 }
 
-fn Model.trace_seal(self, seal: Str, before: Int) -> Text {
+fn Model.trace_seal(self, crew: Str, seal: Str, before: Int) -> Text {
   found = @handovers.filter(it => {
-    it.number < before and it.ending is not none and it.scans.any((_, scan) => scan.1 == seal)
+    it.number < before
+      and it.scans.any((by, scan) => scan.1 == seal and (it.ending is not none or by == crew))
   })
 
   page = found.last_items(100).reversed()

@@ -54,6 +54,7 @@ pub fn queries_hide_seal(
   scanning: Scanning,
   seal: SealNumber,
   other_seal: SealNumber,
+  crew: Crew,
   query: Query,
 ) -> Bool fails nothing {
   claim result
@@ -66,7 +67,7 @@ pub fn queries_hide_seal(
 
   one = after_scan(state, policy, scanning, seal) else return true
   other = after_scan(state, policy, scanning, other_seal) else return true
-  queries.answer(one, query) == queries.answer(other, query)
+  queries.answer(one, crew, query) == queries.answer(other, crew, query)
 }
 
 // An open handover's record shows which sides have scanned, and nothing of what they scanned.

@@ -1,6 +1,6 @@
 // The requests that only read. Any crew that has signed in may make them.
 import ./handover { Handover, Scan }
-import ./names { ContainerNumber, HandoverId, SealNumber }
+import ./names { ContainerNumber, Crew, HandoverId, SealNumber }
 import ./protocol { Query }
 import ./refusal { Refusal }
 import ./seals { SealEntry }
@@ -8,7 +8,7 @@ import ./state { Container, State }
 
 const records_per_page = 100
 
-pub fn answer(state: State, query: Query) -> Text {
+pub fn answer(state: State, crew: Crew, query: Query) -> Text {
   // HOLDER and STATUS say what's on record for the container or handover that was asked about.
   claim if query is :holder(number) {
     match state.containers.row(number) {
@@ -55,7 +55,7 @@ pub fn answer(state: State, query: Query) -> Text {
       page(seal_log(state, number, before))
     }
     :trace(seal, before) =>
-      page(handovers_with_seal(state, seal, before).map(((id, found)) => describe(id, found)))
+      page(handovers_with_seal(state, crew, seal, before).map(((id, found)) => describe(id, found)))
   }
 }
 
@@ -78,14 +78,21 @@ fn history(state: State, number: ContainerNumber, before: HandoverId?) -> List<T
   wanted.reversed().limit(records_per_page).to_list().map(((id, found)) => describe(id, found))
 }
 
-// Returns one page of the ended handovers in which the seal was scanned, newest first.
+// Returns one page of the handovers in which the seal was scanned, newest first. An open one is
+// found only by the crew's own scan, or one side could guess at the other's until it was listed.
 fn handovers_with_seal(
   state: State,
+  crew: Crew,
   seal: SealNumber,
   before: HandoverId?,
 ) -> List<(HandoverId, Handover)> {
   ended = state.handovers.all_with_key(it => it.ended_seal, seal)
-  ended.before(before).reversed().limit(records_per_page).to_list()
+  own = state.handovers.all_with_key(it => it.open_seal, (crew, seal))
+  var found = ended.before(before).reversed().limit(records_per_page).to_list()
+  found.append(own.before(before).reversed().limit(records_per_page).to_list())
+  found.sort_by(((id, _)) => -Int(id))
+  found.truncate(records_per_page)
+  found
 }
 
 pub fn describe(id: HandoverId, it: Handover) -> Text {

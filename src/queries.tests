@@ -122,6 +122,39 @@ test "a seal's handovers come in pages of 100" {
   for before in 0..=1 { expect traced(edit office, "ramp", "S-7 {before}") == [] }
 }
 
+test "a TRACE finds an open handover only for a crew that has scanned that seal for it" {
+  scanners: List<Crew> = each(["warehouse"], ["ramp"], ["ramp", "warehouse"])
+  var office = with_open_handover()
+  for crew in scanners { office.write(crew, "SCAN", "1 AKE1 S1") }
+
+  asker: Crew = each("warehouse", "ramp", "airline")
+  expected: List<Int> = if scanners.has(asker) { [1] } else { [] }
+  expect traced(edit office, asker, "S1") == expected
+  expect traced(edit office, asker, "S1 2") == expected
+  expect traced(edit office, asker, "S1 1") == []
+  expect traced(edit office, asker, "S2") == []
+
+  office.now += 15m
+  office.run_expiry_job()
+  expect traced(edit office, asker, "S1") == [1]
+}
+
+test "open and ended handovers share a page, and a hidden one takes no place in it" {
+  var office = Desk {}
+  for id in 1..=202 {
+    office.write("warehouse", "REGISTER", "AKE{id}")
+    office.write("warehouse", "OPEN", "AKE{id} ramp")
+    office.write("warehouse", "SCAN", "{id} AKE{id} S1")
+    if id % 2 == 1 { office.write("ramp", "CANCEL", "{id}") }
+  }
+
+  expect traced(edit office, "warehouse", "S1") == List.filled_by(100, n => 202 - n)
+  expect traced(edit office, "warehouse", "S1 103") == List.filled_by(100, n => 102 - n)
+  expect traced(edit office, "warehouse", "S1 3") == [2, 1]
+  expect traced(edit office, "ramp", "S1") == List.filled_by(100, n => 201 - 2 * n)
+  expect traced(edit office, "ramp", "S1 3") == [1]
+}
+
 test "asking about something unknown is refused" {
   var office = with_open_handover()
   expect office.send("ramp", "STATUS {each(0, 2)}") == "ERR unknown_handover"

@@ -29,7 +29,7 @@ fn check_conversation(seed: Int, length: Int) -> Model {
     // Until the job catches up, a query may still show an overdue handover as open.
     if not is_job_late {
       for query in expected.random_queries(edit rng) {
-        expect office.send(crew, query) == expected.query(query)
+        expect office.send(crew, query) == expected.query(crew, query)
       }
     }
 

@@ -16,7 +16,8 @@ pub data Container {
 pub data HandoverIndexes {
   container: store.Index<ContainerNumber>,
   deadline: store.Due,
-  ended_seal: store.Index<SealNumber>,  // An open handover's seals aren't for everyone to look up.
+  ended_seal: store.Index<SealNumber>,
+  open_seal: store.Index<(Crew, SealNumber)>,  // Only the crew that scanned it may look it up.
 }
 
 pub HandoverIndexes is store.Indexes<HandoverId, Handover> {
@@ -24,6 +25,8 @@ pub HandoverIndexes is store.Indexes<HandoverId, Handover> {
     @container.add(row.container)
     if row.is_open() {
       @deadline.add(row.deadline)
+      if row.sender_scan is some(sent) { @open_seal.add((row.sender, sent.seal)) }
+      if row.receiver_scan is some(got) { @open_seal.add((row.receiver, got.seal)) }
     } else {
       if row.sender_scan is some(sent) { @ended_seal.add(sent.seal) }
       if row.receiver_scan is some(got) and got.seal != row.sender_scan?.seal {

@@ -33,14 +33,17 @@ pub fn handle_connection(
   tokens: config.Tokens,
   policy: Policy,
 ) {
-  // Nothing is read or written before a sign-in, and each write is in the name of that crew.
-  claim before answer_query(_) { sign_in returned some(_) }
+  // Nothing is read or written before a sign-in, and each request is in the name of that crew.
+  claim before answer_query(reader, _) {
+    last sign_in returned some(signed_in) and signed_in == reader
+  }
+
   claim before write(_, writer, _, _) {
     last sign_in returned some(signed_in) and signed_in == writer
   }
 
   // A query or a write is the one that was just parsed.
-  claim before answer_query(query) {
+  claim before answer_query(_, query) {
     last protocol.parse returned request and request == :query(query)
   }
 
@@ -61,7 +64,7 @@ pub fn handle_connection(
 
     reply: Text = match request {
       :sign_in(_) => "ERR already_signed_in"
-      :query(query) => answer_query(query) catch e { report_failure(e) }
+      :query(query) => answer_query(crew, query) catch e { report_failure(e) }
       :write(id, command) => {
         connection.flush()  // Earlier replies mustn't wait for the disk to save this one.
         write(policy, crew, id, command) catch e { report_failure(e) }
@@ -104,10 +107,10 @@ fn turn_away(edit connection: listener.Connection, reason: Str) -> Crew? {
   none
 }
 
-fn answer_query(query: Query) -> Text {
-  claim before queries.answer(_, asked) { asked == query }
+fn answer_query(crew: Crew, query: Query) -> Text {
+  claim before queries.answer(_, by, asked) { (by, asked) == (crew, query) }
 
-  store.read_state(database.state(), state => queries.answer(state, query))
+  store.read_state(database.state(), state => queries.answer(state, crew, query))
 }
 
 fn write(policy: Policy, crew: Crew, id: RequestId, command: Command) -> Text {
