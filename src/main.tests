@@ -483,82 +483,84 @@ fn expect_replies(conversation: [(Str, Str, Str)]) {
   }
 }
 
-test "a seal is followed from one handover to the next" {
+// It leaves the warehouse with AKE12345BA, after handovers 1 to 4, and with PMC777.
+fn follow_a_seal() {
   first = "1 S-0042 warehouse transfer T 1"
   second = "2 S-0099 ramp inspected T 2"
-  with_server(() => {
-    // The first transfer, which is README.md's, puts the seal on record.
-    expect_replies([
-      ("warehouse", "REGISTER w1 AKE12345BA", "OK"),
-      ("warehouse", "OPEN w2 AKE12345BA ramp", "OK 1"),
-      ("warehouse", "SCAN w3 1 AKE12345BA S-0042", "OK awaiting_scans"),
-      ("ramp", "SCAN r1 1 AKE12345BA S-0042", "OK awaiting_confirmation"),
-      ("ramp", "CONFIRM r2 1", "OK transferred"),
-      ("ramp", "SEALS AKE12345BA", "OK 1\n{first}"),
-      ("ramp", "SEALS AKE0", "ERR unknown_container"),
-    ])
 
-    // A seal was changed with no record.
-    scans = "AKE12345BA/S-0099 AKE12345BA/S-0099"
-    expect_replies([
-      ("ramp", "OPEN r3 AKE12345BA warehouse", "OK 2"),
-      ("ramp", "SCAN r4 2 AKE12345BA S-0099", "OK awaiting_scans"),
-      ("ramp", "RESEAL r5 AKE12345BA S-0099 inspected", "ERR already_open 2"),
-      ("warehouse", "SCAN w4 2 AKE12345BA S-0099", "OK seal_changed"),
-      ("warehouse", "CONFIRM w5 2", "ERR ended seal_changed"),
-      ("warehouse", "HOLDER AKE12345BA", "OK ramp -"),
-      ("warehouse", "STATUS 2", "OK 2 AKE12345BA ramp warehouse seal_changed T T {scans}"),
-    ])
+  // The first transfer, which is README.md's, puts the seal on record.
+  expect_replies([
+    ("warehouse", "REGISTER w1 AKE12345BA", "OK"),
+    ("warehouse", "OPEN w2 AKE12345BA ramp", "OK 1"),
+    ("warehouse", "SCAN w3 1 AKE12345BA S-0042", "OK awaiting_scans"),
+    ("ramp", "SCAN r1 1 AKE12345BA S-0042", "OK awaiting_confirmation"),
+    ("ramp", "CONFIRM r2 1", "OK transferred"),
+    ("ramp", "SEALS AKE12345BA", "OK 1\n{first}"),
+    ("ramp", "SEALS AKE0", "ERR unknown_container"),
+  ])
 
-    // The holder records it.
-    expect_replies([
-      ("warehouse", "RESEAL w6 AKE12345BA S-0042 inspected", "ERR not_holder"),
-      ("ramp", "RESEAL r5 AKE12345BA S-0099 inspected", "ERR already_open 2"),
-      ("ramp", "RESEAL r6 AKE12345BA S-0042 damaged", "ERR same_seal"),
-      ("ramp", "RESEAL r7 AKE12345BA S-0099 transfer", "ERR bad_arguments"),
-      ("ramp", "RESEAL r7 AKE12345BA S-0099 inspected", "OK 2"),
-      ("ramp", "RESEAL r7 AKE12345BA S-0099 damaged", "ERR id_reused"),
-    ])
+  // A seal was changed with no record.
+  scans = "AKE12345BA/S-0099 AKE12345BA/S-0099"
+  expect_replies([
+    ("ramp", "OPEN r3 AKE12345BA warehouse", "OK 2"),
+    ("ramp", "SCAN r4 2 AKE12345BA S-0099", "OK awaiting_scans"),
+    ("ramp", "RESEAL r5 AKE12345BA S-0099 inspected", "ERR already_open 2"),
+    ("warehouse", "SCAN w4 2 AKE12345BA S-0099", "OK seal_changed"),
+    ("warehouse", "CONFIRM w5 2", "ERR ended seal_changed"),
+    ("warehouse", "HOLDER AKE12345BA", "OK ramp -"),
+    ("warehouse", "STATUS 2", "OK 2 AKE12345BA ramp warehouse seal_changed T T {scans}"),
+  ])
 
-    // Scans that differ are a mismatch, even if neither is the seal on record.
-    expect_replies([
-      ("ramp", "OPEN r8 AKE12345BA warehouse", "OK 3"),
-      ("ramp", "SCAN r9 3 AKE12345BA s-0099", "OK awaiting_scans"),
-      ("warehouse", "SCAN w7 3 AKE12345BA S-0042", "OK seal_mismatch"),
-    ])
+  // The holder records it.
+  expect_replies([
+    ("warehouse", "RESEAL w6 AKE12345BA S-0042 inspected", "ERR not_holder"),
+    ("ramp", "RESEAL r5 AKE12345BA S-0099 inspected", "ERR already_open 2"),
+    ("ramp", "RESEAL r6 AKE12345BA S-0042 damaged", "ERR same_seal"),
+    ("ramp", "RESEAL r7 AKE12345BA S-0099 transfer", "ERR bad_arguments"),
+    ("ramp", "RESEAL r7 AKE12345BA S-0099 inspected", "OK 2"),
+    ("ramp", "RESEAL r7 AKE12345BA S-0099 damaged", "ERR id_reused"),
+  ])
 
-    // It changes hands under the new seal, which adds no entry.
-    expect_replies([
-      ("ramp", "OPEN r10 AKE12345BA warehouse", "OK 4"),
-      ("warehouse", "SCAN w8 4 AKE12345BA S-0099", "OK awaiting_scans"),
-      ("ramp", "SCAN r11 4 AKE12345BA S-0099", "OK awaiting_confirmation"),
-      ("warehouse", "CONFIRM w9 4", "OK transferred"),
-      ("warehouse", "SEALS AKE12345BA", "OK 2\n{second}\n{first}"),
-    ])
+  // Scans that differ are a mismatch, even if neither is the seal on record.
+  expect_replies([
+    ("ramp", "OPEN r8 AKE12345BA warehouse", "OK 3"),
+    ("ramp", "SCAN r9 3 AKE12345BA s-0099", "OK awaiting_scans"),
+    ("warehouse", "SCAN w7 3 AKE12345BA S-0042", "OK seal_mismatch"),
+  ])
 
-    // A late repeat doesn't bring an old seal back.
-    expect ask("warehouse", "RESEAL w10 AKE12345BA S-0100 packed") == "OK 3"
-    power_loss()
-    start([])
-    expect_replies([
-      ("ramp", "RESEAL r7 AKE12345BA S-0099 inspected", "OK 2"),
-      ("ramp", "SEALS AKE12345BA", "OK 3\n3 S-0100 warehouse packed T 4\n{second}\n{first}"),
-      ("ramp", "SEALS AKE12345BA 2", "OK 1\n{first}"),
-      ("ramp", "SEALS AKE12345BA 1", "OK 0"),
-    ])
+  // It changes hands under the new seal, which adds no entry.
+  expect_replies([
+    ("ramp", "OPEN r10 AKE12345BA warehouse", "OK 4"),
+    ("warehouse", "SCAN w8 4 AKE12345BA S-0099", "OK awaiting_scans"),
+    ("ramp", "SCAN r11 4 AKE12345BA S-0099", "OK awaiting_confirmation"),
+    ("warehouse", "CONFIRM w9 4", "OK transferred"),
+    ("warehouse", "SEALS AKE12345BA", "OK 2\n{second}\n{first}"),
+  ])
 
-    // A container is sealed before its first handover.
-    earlier = "2 S-0101 warehouse correction T -\n1 S-0100 warehouse packed T -"
-    expect_replies([
-      ("warehouse", "REGISTER w11 PMC777", "OK"),
-      ("warehouse", "SEALS PMC777", "OK 0"),
-      ("warehouse", "RESEAL w12 PMC777 S-0100 packed", "OK 1"),
-      ("warehouse", "RESEAL w13 PMC777 S-0101 correction", "OK 2"),
-      ("warehouse", "RESEAL w14 PMC777 S-0100 correction", "OK 3"),
-      ("warehouse", "SEALS PMC777 3", "OK 2\n{earlier}"),
-    ])
-  })
+  // A late repeat doesn't bring an old seal back.
+  expect ask("warehouse", "RESEAL w10 AKE12345BA S-0100 packed") == "OK 3"
+  power_loss()
+  start([])
+  expect_replies([
+    ("ramp", "RESEAL r7 AKE12345BA S-0099 inspected", "OK 2"),
+    ("ramp", "SEALS AKE12345BA", "OK 3\n3 S-0100 warehouse packed T 4\n{second}\n{first}"),
+    ("ramp", "SEALS AKE12345BA 2", "OK 1\n{first}"),
+    ("ramp", "SEALS AKE12345BA 1", "OK 0"),
+  ])
+
+  // A container is sealed before its first handover.
+  earlier = "2 S-0101 warehouse correction T -\n1 S-0100 warehouse packed T -"
+  expect_replies([
+    ("warehouse", "REGISTER w11 PMC777", "OK"),
+    ("warehouse", "SEALS PMC777", "OK 0"),
+    ("warehouse", "RESEAL w12 PMC777 S-0100 packed", "OK 1"),
+    ("warehouse", "RESEAL w13 PMC777 S-0101 correction", "OK 2"),
+    ("warehouse", "RESEAL w14 PMC777 S-0100 correction", "OK 3"),
+    ("warehouse", "SEALS PMC777 3", "OK 2\n{earlier}"),
+  ])
 }
+
+test "a seal is followed from one handover to the next" { with_server(follow_a_seal) }
 
 test "when scanners record one seal at once, it gets one entry, and a repeat gets its number" {
   with_server(() => {
@@ -603,6 +605,105 @@ test "a RESEAL counts toward the quota, and its repeat doesn't" {
       ("ramp", "RESEAL 4 AKE1 S2 damaged", "ERR over_quota"),
       ("ramp", "SEALS AKE1", "OK 1\n1 S1 ramp packed T -"),
     ])
+  })
+}
+
+// ## Finding a seal
+
+test "handovers are found by a seal's number" {
+  first = "1 AKE12345BA warehouse ramp transferred T T AKE12345BA/S-0042 AKE12345BA/S-0042"
+  second = "2 AKE12345BA ramp warehouse seal_changed T T AKE12345BA/S-0099 AKE12345BA/S-0099"
+  third = "3 AKE12345BA ramp warehouse seal_mismatch T T AKE12345BA/s-0099 AKE12345BA/S-0042"
+  fourth = "4 AKE12345BA ramp warehouse transferred T T AKE12345BA/S-0099 AKE12345BA/S-0099"
+  fifth = "5 PMC777 warehouse ramp container_mismatch T T - AKE12345BA/S-0100"
+  sixth = "6 PMC777 warehouse ramp canceled T T PMC777/S-0042 -"
+  with_server(() => {
+    follow_a_seal()
+
+    // Either side's scan counts, and a handover is listed once.
+    expect_replies([
+      ("ramp", "TRACE S-0042", "OK 2\n{third}\n{first}"),
+      ("warehouse", "TRACE s-0099", "OK 1\n{third}"),
+    ])
+
+    // There are pages.
+    expect_replies([
+      ("ramp", "TRACE S-0099", "OK 2\n{fourth}\n{second}"),
+      ("ramp", "TRACE S-0099 4", "OK 1\n{second}"),
+      ("ramp", "TRACE S-0099 2", "OK 0"),
+    ])
+
+    // Part of a seal finds nothing. Nor does one that was only put on record, or a container.
+    for word in ["S-009", "S-0101", "AKE12345BA"] { expect ask("ramp", "TRACE {word}") == "OK 0" }
+
+    for request in ["TRACE", "TRACE S-0042 x", "TRACE S-0042 4 1"] {
+      expect ask("ramp", request) == "ERR bad_arguments"
+    }
+
+    // A scan of the wrong container counts.
+    expect_replies([
+      ("warehouse", "OPEN w15 PMC777 ramp", "OK 5"),
+      ("ramp", "SCAN r12 5 AKE12345BA S-0100", "OK container_mismatch"),
+      ("warehouse", "TRACE S-0100", "OK 1\n{fifth}"),
+    ])
+
+    // The same seal turns up on another container.
+    expect_replies([
+      ("warehouse", "OPEN w16 PMC777 ramp", "OK 6"),
+      ("warehouse", "SCAN w17 6 PMC777 S-0042", "OK awaiting_scans"),
+      ("warehouse", "CANCEL w18 6", "OK canceled"),
+    ])
+    start([])
+    expect_replies([("ramp", "TRACE S-0042", "OK 3\n{sixth}\n{third}\n{first}")])
+  })
+}
+
+test "a receiver can't use TRACE to try out seals, and finds the sender's once it has expired" {
+  with_server(() => {
+    open_handover()
+    expect ask("warehouse", "SCAN scan 1 AKE1 S1") == "OK awaiting_scans"
+    expect_replies([
+      ("ramp", "TRACE S1", "OK 0"),
+      ("ramp", "TRACE S2", "OK 0"),
+      ("airline", "TRACE S1", "OK 0"),
+      ("warehouse", "TRACE S1", "OK 1\n1 AKE1 warehouse ramp awaiting_scans T - scanned -"),
+    ])
+
+    move_clock(15m)
+    wait(5s)
+    expect_replies([("ramp", "TRACE S1", "OK 1\n1 AKE1 warehouse ramp expired T T AKE1/S1 -")])
+  })
+}
+
+test "a TRACE doesn't count toward the quota, and needs neither that nor room on the disk" {
+  with_server(() => {
+    start(["--listen", "127.0.0.1:8090", "--writes-per-hour", "4"])
+    open_handover()
+    for _ in 0..4 { expect ask("warehouse", "TRACE S1") == "OK 0" }
+    expect ask("warehouse", "SCAN scan 1 AKE1 S1") == "OK awaiting_scans"
+    expect ask("warehouse", "CANCEL cancel 1") == "OK canceled"
+    expect ask("warehouse", "OPEN again AKE1 ramp") == "ERR over_quota"
+
+    set_disk_fault(:full, optional: true)
+    record = "1 AKE1 warehouse ramp canceled T T AKE1/S1 -"
+    expect_replies([("warehouse", "TRACE S1", "OK 1\n{record}")])
+  })
+}
+
+test "a TRACE that races the end of a handover lists it once" {
+  with_server(() => {
+    open_and_scan()
+    (confirmed, found) = simulate(
+      only: [],
+      () => tasks.all(
+        () => ask("ramp", "CONFIRM confirm 1", "receiver"),
+        () => ask("warehouse", "TRACE S1", "sender"),
+      ),
+    )
+    expect confirmed == "OK transferred"
+    about = "OK 1\n1 AKE1 warehouse ramp"
+    expect without_times(found) == without_times("{about} transferred T T AKE1/S1 AKE1/S1")
+      or without_times(found) == without_times("{about} awaiting_confirmation T - scanned scanned")
   })
 }
 
@@ -750,6 +851,11 @@ test "whatever fails, a disagreement that was reported stays on record, and cust
     was_saved = status.contains(" seal_mismatch ") and status.ends_with(" AKE1/S1 AKE1/S2")
     was_dropped = status.contains(" awaiting_scans ") and status.ends_with(" scanned -")
     expect was_saved or (was_dropped and (reply == "" or reply == "ERR try_again"))
+    found = "OK 1\n{status.trim_prefix("OK ")}"
+    expect ask("warehouse", "TRACE S1") == found
+    for seal in ["S1", "S2"] {
+      expect ask("ramp", "TRACE {seal}") == if was_saved { found[..] } else { "OK 0" }
+    }
 
     expect ask("ramp", "SCAN scan 1 AKE1 S2") == "OK seal_mismatch"
     expect ask("airline", "HOLDER AKE1") == "OK warehouse -"
