@@ -27,11 +27,11 @@ pub fn Scanner.expect_reply(edit self, request: Str, expected: Str) {
   if reply != expected { panic("{request} got {reply}, and not {expected}") }
 }
 
-// Reads a line of a log of seals. In `expected`, T stands for its time.
+// Reads a line of a page. In `expected`, T stands for a time.
 pub fn Scanner.expect_entry(edit self, expected: Str) {
   line = @next_line()
   words = line.split(' ').map(word => if word.has(':') { "T" } else { copy word })
-  if words.join(" ") != expected { panic("the log has {line}, and not {expected}") }
+  if words.join(" ") != expected { panic("the page has {line}, and not {expected}") }
 }
 
 pub fn start_server(port: net.Port) -> exec.Child {

@@ -1,15 +1,21 @@
-// Starts the built server on records from before seals were followed. The program of that time
-// wrote the journal in before-seals/ as it ran the handover in README.md, so never write it again.
+// Starts the built server on records from before seals were followed, and from before TRACE. The
+// program of each time wrote its journal as it ran the handover in README.md, so never write
+// before-seals/ or before-trace/ again.
 import exec
 import io
 import net
 import settings
 import ./harness { Scanner, sign_in, start_server }
 
-const old_files = embed "before-seals/"
+const before_seals = embed "before-seals/"
+const before_trace = embed "before-trace/"
 
 // `scenario` gets the warehouse's scanner and the ramp crew's.
-fn on_old_records<E>(port: net.Port, scenario: fn(edit Scanner, edit Scanner) fails E) {
+fn on_old_records<E>(
+  port: net.Port,
+  old_files: [(Str, [u8])],
+  scenario: fn(edit Scanner, edit Scanner) fails E,
+) {
   io.make_folders("data")
   for (name, contents) in old_files { io.save("data/{name}", contents) }
 
@@ -24,7 +30,7 @@ fn main() {
   port = settings.port("PORT") else panic("PORT isn't set")
 
   // The old handover and replies are as they were, and the next transfer may have any seal.
-  on_old_records(port, (warehouse, ramp) => {
+  on_old_records(port, before_seals, (warehouse, ramp) => {
     times = "2027-01-06T09:27:55.082Z 2027-01-06T09:27:55.084Z"
     scans = "AKE12345BA/S-0042 AKE12345BA/S-0042"
     ramp.expect_reply("STATUS 1", "OK 1 AKE12345BA warehouse ramp transferred {times} {scans}")
@@ -41,9 +47,18 @@ fn main() {
   })
 
   // The old handover's seal isn't on record, but an entry still names that handover.
-  on_old_records(port, (warehouse, ramp) => {
+  on_old_records(port, before_seals, (warehouse, ramp) => {
     ramp.expect_reply("RESEAL r3 AKE12345BA S-0042 inspected", "OK 1")
     warehouse.expect_reply("SEALS AKE12345BA", "OK 1")
     warehouse.expect_entry("1 S-0042 ramp inspected T 1")
   })
+
+  // The old handover is found by its seal.
+  for old_files in [before_seals, before_trace] {
+    on_old_records(port, old_files, (_, ramp) => {
+      scans = "AKE12345BA/S-0042 AKE12345BA/S-0042"
+      ramp.expect_reply("TRACE S-0042", "OK 1")
+      ramp.expect_entry("1 AKE12345BA warehouse ramp transferred T T {scans}")
+    })
+  }
 }

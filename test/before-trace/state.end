@@ -1,0 +1,2 @@
+
+1886971476 6247 16 2 4837
