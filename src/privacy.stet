@@ -65,13 +65,16 @@ pub fn queries_hide_seal(
   // Nor can it compare two pages of a log, so `after_scan` claims that the logs are untouched.
   if query is :seals(_, _) { return true }
 
+  // Nor two traces, so `queries.handovers_with_seal` claims that none goes by another crew's scan.
+  if query is :trace(_, _) { return true }
+
   one = after_scan(state, policy, scanning, seal) else return true
   other = after_scan(state, policy, scanning, other_seal) else return true
   queries.answer(one, crew, query) == queries.answer(other, crew, query)
 }
 
 // An open handover's record shows which sides have scanned, and nothing of what they scanned.
-// `queries.answer` claims that a HISTORY is made of such records alone.
+// `queries.answer` claims that a HISTORY or a TRACE is made of such records alone.
 pub proof fn records_hide_scans(id: HandoverId, one: Handover, other: Handover) {
   require differ_only_in_open_scans(one, other)
 

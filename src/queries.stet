@@ -37,6 +37,14 @@ pub fn answer(state: State, crew: Crew, query: Query) -> Text {
     }
   }
 
+  // A trace shows nothing but the records of the handovers that were found for that crew and seal.
+  claim if query is :trace(seal, before) {
+    any handovers_with_seal(_, by, asked, below) returned found {
+      (by, asked, below) == (crew, seal, before)
+        and result == page(found.map(((id, it)) => describe(id, it)))
+    }
+  }
+
   match query {
     :holder(number) => {
       container = state.containers.get(number) else return Refusal.unknown_container.reply()
@@ -86,13 +94,62 @@ fn handovers_with_seal(
   seal: SealNumber,
   before: HandoverId?,
 ) -> List<(HandoverId, Handover)> {
+  claim result.size <= 100
+
+  // Each is on record, with a scan of exactly that seal.
+  claim every (id, it) in result {
+    state.handovers.row(id) == it
+      and (it.sender_scan?.seal == seal or it.receiver_scan?.seal == seal)
+  }
+
+  // The numbers go down, so none comes twice.
+  claim every later in 0..result.size {
+    every earlier in 0..later { Int(result[earlier].0) > Int(result[later].0) }
+  }
+
+  // An open handover tells the crew of no seal but the one that it scanned itself.
+  claim every (_, it) in result {
+    if it.ending is none {
+      (crew == it.sender and it.sender_scan?.seal == seal)
+        or (crew == it.receiver and it.receiver_scan?.seal == seal)
+    }
+  }
+
   ended = state.handovers.all_with_key(it => it.ended_seal, seal)
   own = state.handovers.all_with_key(it => it.open_seal, (crew, seal))
   var found = ended.before(before).reversed().limit(records_per_page).to_list()
   found.append(own.before(before).reversed().limit(records_per_page).to_list())
   found.sort_by(((id, _)) => -Int(id))
   found.truncate(records_per_page)
+
+  // A proof doesn't know which rows an index on disk gives, so they're checked.
+  if not found.all(((_, it)) => is_found_by(it, crew, seal)) { panic("an index has a wrong row") }
+  if not is_newest_first(found) { panic("the indexes have a row twice") }
   found
+}
+
+fn is_found_by(it: Handover, crew: Crew, seal: SealNumber) -> Bool {
+  by_sender = it.sender_scan?.seal == seal and (not it.is_open() or crew == it.sender)
+  by_receiver = it.receiver_scan?.seal == seal and (not it.is_open() or crew == it.receiver)
+  by_sender or by_receiver
+}
+
+fn is_newest_first(found: [(HandoverId, Handover)]) -> Bool {
+  claim if result {
+    every later in 0..found.size {
+      every earlier in 0..later { Int(found[earlier].0) > Int(found[later].0) }
+    }
+  }
+
+  for at in 1..found.size {
+    invariant every later in 0..min(at, found.size) {
+      every earlier in 0..later { Int(found[earlier].0) > Int(found[later].0) }
+    }
+
+    if Int(found[at - 1].0) <= Int(found[at].0) { return false }
+  }
+
+  true
 }
 
 pub fn describe(id: HandoverId, it: Handover) -> Text {

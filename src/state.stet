@@ -22,6 +22,26 @@ pub data HandoverIndexes {
 
 pub HandoverIndexes is store.Indexes<HandoverId, Handover> {
   fn add_keys(edit self, _id: HandoverId, row: Handover) {
+    // An ended handover is filed under just the seals that were scanned for it.
+    claim every seal: SealNumber {
+      @ended_seal.has(seal)
+        == ((old @ended_seal).has(seal)
+          or (row.ending is not none
+            and (row.sender_scan?.seal == seal or row.receiver_scan?.seal == seal)))
+    }
+
+    // An open one is filed under each side's own scan, so what a crew can find doesn't depend on
+    // any other's.
+    claim every crew: Crew {
+      every seal: SealNumber {
+        @open_seal.has((crew, seal))
+          == ((old @open_seal).has((crew, seal))
+            or (row.ending is none
+              and ((crew == row.sender and row.sender_scan?.seal == seal)
+                or (crew == row.receiver and row.receiver_scan?.seal == seal))))
+      }
+    }
+
     @container.add(row.container)
     if row.is_open() {
       @deadline.add(row.deadline)
