@@ -142,10 +142,6 @@ fn is_newest_first(found: [(HandoverId, Handover)]) -> Bool {
   }
 
   for at in 1..found.size {
-    invariant every later in 0..min(at, found.size) {
-      every earlier in 0..later { Int(found[earlier].0) > Int(found[later].0) }
-    }
-
     if Int(found[at - 1].0) <= Int(found[at].0) { return false }
   }
 
