@@ -39,8 +39,7 @@
 - An entry names the container's latest handover, however that ended, even one from before seals were
   followed. Its time is the server's clock, so only the entries' numbers give their order for certain.
 - `RESEAL` and `SEALS` don't slow down as a container's log or history grows.
-- `TRACE` gives the newest 100 handovers in which either side scanned the seal, on any container, even
-  the wrong one, and even from before there was a `TRACE`. A `RESEAL` or a refused scan doesn't count.
+- A `SCAN` that was refused doesn't count for `TRACE`.
 - An open handover that `TRACE` hides from a crew takes no place in its page or its count.
 - `TRACE` doesn't slow down as the records grow.
 - Custody belongs to a crew, so any of its scanners can carry on with a handover that another began.

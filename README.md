@@ -23,7 +23,8 @@ are kept for good, and take about 300 MB of disk for a million writes.
 
 Records from before seals were followed still open, and their containers have no seal on record until
 their next transfer or `RESEAL`. Back them up first, since the older program refuses records that
-have seals.
+have seals. The first start on records from before `TRACE` indexes their handovers by seal, which
+took under 3 seconds for 300,000.
 
 ## A handover
 Connect twice, as with `nc 127.0.0.1 7400`.
@@ -59,6 +60,7 @@ session that's silent for 5 minutes is closed, or sooner if the server is full.
 | `STATUS handover` | any crew | a record |
 | `HISTORY container [before]` | any crew | a count, and then a line for each record |
 | `SEALS container [before]` | any crew | a count, and then a line for each entry |
+| `TRACE seal [before]` | any crew | a count, and then a line for each record |
 
 A container's number is 1 to 32 of `A-Z 0-9`, and a crew's name is 1 to 64 of `a-z 0-9 - _`. A seal
 or an id is 1 to 64 visible ASCII characters.
@@ -83,6 +85,12 @@ gives the newest 100, and has pages as `HISTORY` does.
 
 The seal on record is no secret, since any crew can read it. So crews must scan the real seal on the
 container, and never copy the number from `SEALS` or from an ended handover.
+
+**Finding a seal.** `TRACE` lists the handovers in which either side scanned exactly that seal, on any
+container, even the wrong one. Each comes once, with the highest number first, in pages of 100 as for
+`HISTORY`. A seal that nobody has scanned gets `OK 0`, even if a `RESEAL` put it on record. **While a
+handover is open, only a crew that has itself scanned the seal for it finds it,** or one side could
+guess at the other's scan. Every crew finds it once it has ended.
 
 **Repeats.** The scanner chooses an `id` for each write, which no scanner of its crew has used, such
 as a UUID. If it gets no reply, it reconnects, signs in and sends the same line. A repeat gets the
@@ -156,6 +164,15 @@ These hold for every write that the server applies to its records, starting from
   handover that it names, a `HISTORY` from nothing but stored handovers' records, and a `SEALS` from
   nothing but that container's entries.
 
+**Finding a seal**
+- A `TRACE` is built from the records of 100 stored handovers at most. Like any read, it changes no
+  record.
+- A handover is indexed under just the seals that were scanned for it: for every crew once it has
+  ended, and until then only for the crew that made the scan.
+- The proofs can't follow a lookup in those indexes, so this is **checked on every `TRACE`,** and proved
+  of any that passes: each handover listed has a scan of exactly that seal, which is the asking crew's
+  own if it's open, and the numbers go down, so none comes twice.
+
 **Hidden seals**
 - While a handover is open, its record doesn't depend on what was scanned, and nor does the reply to
   any `HOLDER` or `STATUS`. A scan that leaves it open changes no log of seals.
@@ -167,7 +184,7 @@ These hold for every write that the server applies to its records, starting from
 
 **Sessions**
 - A connection runs no query or write until a token has been accepted. Each is the one that was
-  parsed, and a write is in the name of that token's crew.
+  parsed, and is in the name of that token's crew.
 - Unless it's `over_quota` or `try_again`, a write's reply comes from a saved reply, or from a change
   that the store has reported as saved.
 
@@ -184,12 +201,14 @@ change, but isn't checked in the records that the server finds when it starts.
 
 **Only tested:** reading and parsing lines, the settings, timeouts and the quota; that a record or an
 entry shows the right fields; which handovers a `HISTORY` finds and which entries a `SEALS` finds, and
-their order; which handover a `RESEAL`'s entry names; which reason is given if several are true; that
+their order; that a `TRACE` misses no handover, keeps to `before`, and doesn't otherwise depend on a
+hidden scan; which handover a `RESEAL`'s entry names; which reason is given if several are true; that
 the server uses the right time, and expires a handover by itself; that older records still open; races
 between scanners; and that replies stay true through crashes, power failures and a full disk. The
 replies in random conversations are compared with a plain model's, word for word. So are the whole
 server's, apart from their times. That `RESEAL` and `SEALS` don't slow down was only measured by hand,
-up to 300,000 entries and 100,000 handovers of one container.
+up to 300,000 entries and 100,000 handovers of one container. So was `TRACE`, up to 300,000 handovers,
+half of them with one seal.
 
 ## The code
 In src/, main.stet starts the server and talk.stet handles each connection, with protocol.stet to
