@@ -120,12 +120,14 @@ The errors below are never kept as an id's reply.
 | `not_signed_in`, `bad_token`, `unknown_command`, `too_long` | Nothing was done, and the connection is closed |
 
 ## What's proved
-These hold for every write that the server applies to its records, starting from empty ones.
+These rules are proved of the code that decides each change and each reply, starting from empty
+records. **That the change is then saved, and that the scanner is sent that reply, is only tested.**
+A "first" reply is the reply to a write whose id is new.
 
 **Custody**
-- A registered container always has one holder. Its first is the crew whose `REGISTER` named it. That
-  changes only when its open handover ends as a transfer from the holder to the named receiver, by
-  that receiver's own `CONFIRM` of that handover. A transfer that's recorded has moved custody.
+- A registered container always has one holder, starting with the crew that registered it.
+- The holder changes only when the receiver that it named sends `CONFIRM` for the container's open
+  handover. A handover that's recorded as `transferred` has moved custody.
 - In a transfer, both sides scanned the handover's container and the same seal, and the receiver
   confirmed before the deadline. A side's scan comes only from its own `SCAN`.
 - If the two sides' recorded scans of the container have different seals, the handover has ended as
@@ -147,31 +149,31 @@ These hold for every write that the server applies to its records, starting from
   number, the holder's name and the request's time.
 - An entry with the reason `transfer` is its log's first, and has the seal and the number of the
   handover that was just confirmed. Any other has the seal and the reason from the holder's own
-  `RESEAL`. That seal wasn't the one on record, and any handover had ended or reached its deadline.
+  `RESEAL`.
+- A `RESEAL` adds an entry only if its seal differs from the one on record, and any handover has ended
+  or reached its deadline.
 
 **Replies**
 - A repeat changes nothing, and gets the reply that was saved with the original. Any other request
   with that id changes nothing, and gets `ERR id_reused`. Saved replies and ended handovers are never
   changed or removed.
-- A first `OK` is true: the container is registered, the handover with that number is open, the entry
-  with that number is new and is the log's newest, or the scan, confirmation or cancellation is on
-  record and the status is the handover's.
+- A first `OK` is true: what was asked for is on record, and any number or status in the reply is
+  the right one.
 - A first reply is `OK transferred` exactly when custody has just passed to that crew by a handover,
   and it's `OK awaiting_confirmation` only if both sides' scans agree with the one just sent.
-- A first refusal is one from the first table of errors, and its reason is true, so a fair request
-  isn't refused. It changes no holder or handover, except that it may save an expiry.
-- `HOLDER` gives the holder and the open handover that are on record. `STATUS` is built from the
-  handover that it names, a `HISTORY` from nothing but stored handovers' records, and a `SEALS` from
-  nothing but that container's entries.
+- A write that's run for the first time is refused only for a true reason from the first table of
+  errors. That changes no holder or handover, except that an overdue handover may expire.
+- `HOLDER` gives the holder and the open handover that are on record.
+- `STATUS` is built from the handover that it names, `HISTORY` only from stored handovers, and `SEALS`
+  only from that container's entries.
 
 **Finding a seal**
-- A `TRACE` is built from the records of 100 stored handovers at most. Like any read, it changes no
-  record.
-- A handover is indexed under just the seals that were scanned for it: for every crew once it has
-  ended, and until then only for the crew that made the scan.
-- The proofs can't follow a lookup in those indexes, so this is **checked on every `TRACE`,** and proved
-  of any that passes: each handover listed has a scan of exactly that seal, which is the asking crew's
-  own if it's open, and the numbers go down, so none comes twice.
+- A `TRACE` finds only stored handovers, and 100 at most. Like any read, it changes no record.
+- A handover is filed for `TRACE` under just the seals that were scanned for it: for every crew once
+  it has ended, and until then only for the crew that made the scan.
+- What a `TRACE` finds there is **checked on every call,** before it replies. Each handover has a scan
+  of exactly that seal, which is the asking crew's own if the handover is open. The highest number is
+  first, and none is found twice.
 
 **Hidden seals**
 - While a handover is open, its record doesn't depend on what was scanned, and nor does the reply to
@@ -183,32 +185,45 @@ These hold for every write that the server applies to its records, starting from
   the one that both sides scanned if the handover is `awaiting_confirmation`.
 
 **Sessions**
-- A connection runs no query or write until a token has been accepted. Each is the one that was
-  parsed, and is in the name of that token's crew.
-- Unless it's `over_quota` or `try_again`, a write's reply comes from a saved reply, or from a change
-  that the store has reported as saved.
+- A connection runs no read or write until a token has been accepted. Each request is then run as it
+  was parsed, in the name of that token's crew.
+- Unless it's `over_quota` or `try_again`, a write's reply comes from a saved reply, or waits until
+  the store has finished with the change and reported no failure.
 
 ### Where the proofs stop
 They take the libraries' word for what the store saves and reads, and for whose token is whose. They
 say nothing of a request that panics, which gets no `OK` and saves nothing, or of how long a reply
-takes. They end before a reply is written to the connection.
+takes. Nor do they cover damaged files: if the records are cut short after a crash, as by an unfinished
+copy, the server can start without its latest writes, and may give no warning.
 
-**Also checked at run time,** on every change to the store: a holder changes only by a transfer under
-any seal on record, only the holder opens a handover, a new seal on record is in the holder's name and
-leaves no handover open, and ended handovers, saved replies and entries are never changed. That the
-tables agree, on which handovers are open and on each log's length and seal, is proved of every
-change, but isn't checked in the records that the server finds when it starts.
+**Also checked at run time,** on every change to the store:
+- A holder changes only by a transfer, under the seal on record if there is one.
+- Only the holder opens a handover.
+- A new seal on record is in the holder's name, and leaves no handover open.
+- Ended handovers, saved replies and entries are never changed.
 
-**Only tested:** reading and parsing lines, the settings, timeouts and the quota; that a record or an
-entry shows the right fields; which handovers a `HISTORY` finds and which entries a `SEALS` finds, and
-their order; that a `TRACE` misses no handover, keeps to `before`, and doesn't otherwise depend on a
-hidden scan; which handover a `RESEAL`'s entry names; which reason is given if several are true; that
-the server uses the right time, and expires a handover by itself; that older records still open; races
-between scanners; and that replies stay true through crashes, power failures and a full disk. The
-replies in random conversations are compared with a plain model's, word for word. So are the whole
-server's, apart from their times. That `RESEAL` and `SEALS` don't slow down was only measured by hand,
-up to 300,000 entries and 100,000 handovers of one container. So was `TRACE`, up to 300,000 handovers,
-half of them with one seal.
+The records that the server finds when it starts aren't checked against these rules, or against each
+other.
+
+**Only tested:**
+- Saving: that each change is really saved, that a read sees the latest records, that replies stay
+  true through crashes, power failures and a full disk, and that older records still open.
+- Connections: reading and parsing lines, that the token checked is the one that was sent, sending
+  replies, timeouts, and races between scanners.
+- That a fair request gets run, and isn't wrongly told `bad_arguments`, `over_quota` or `try_again`.
+  Also the settings, the quota's count, and which refusal is given if several are true.
+- Pages: which handovers a `HISTORY` finds and which entries a `SEALS` finds, and their order. That a
+  `TRACE` misses no handover and keeps to `before`, and that what it leaves out gives away no hidden
+  scan.
+- Wording: that a page has the right count and one line for each thing found, that a record or an
+  entry shows the right fields, and which handover a `RESEAL`'s entry names.
+- Time: that the server uses the right time, and expires a handover by itself.
+
+The tests compare the replies in random conversations with a plain model's, word for word. They do
+that for the whole server too, apart from the times.
+
+**Only measured by hand:** that `RESEAL` and `SEALS` don't slow down, up to 300,000 entries and 100,000
+handovers of one container, and that `TRACE` doesn't, up to 300,000 handovers, half with one seal.
 
 ## The code
 In src/, main.stet starts the server and talk.stet handles each connection, with protocol.stet to
