@@ -34,3 +34,37 @@
 These were seen too, and the tickets have already settled them. A receiver can decline and then read
 the sender's seal. Any crew can register a container before its real holder does. Strangers can push
 an idle scanner off a full server. `TRACE` doesn't find a seal that only a `RESEAL` recorded.
+
+## 2027-01-06, at 3e25339 (where the review above didn't look)
+**No bug found.** All but the last of these were tried on the built server:
+- 60 take-overs by a second server (`STET_TAKE_OVER`) and 30 clean restarts, while 12 containers
+  changed hands and one write in 20 had its connection reset. All 333,000 writes kept their replies,
+  and `HISTORY`, `SEALS` and `TRACE` agreed with them.
+- 245 failed syncs, 288 writes that found the disk full, 19 failed reads and 115 failed starts,
+  injected with strace, and then the same checks. Nothing was lost or done twice.
+- A backlog of 3,000 writes: cut off and resent on five connections at once, and sent on a half-closed
+  one. Backlogs with an empty or overlong line inside. 200 scanners that never read their replies.
+- 2 million writes with UUIDs as ids, on 400,000 containers, in 128 MB of memory. The pace fell by a
+  fifth, and the records took 243 MB. With 160 bits then flipped in the tables' files, 62 of 40,000
+  `TRACE`s got `try_again`, and the rest were right. 40 copies of a busy folder all opened.
+- A crew removed and put back during its handover, control bytes in a seal, odd tokens (one with a
+  space is accepted at the start, but can't sign in), and the real 5 and 15 minute limits.
+- In a simulation, a clock moved 55 years back and 100 ahead, and a deadline that passed on a full disk.
+
+### For the owner to decide
+1. **A backlog can be saved out of order after a `try_again`.** The holder sends `RESEAL a A S-1 packed`
+   and `RESEAL b A S-2 inspected` together, and one sync fails. It gets `ERR try_again` and `OK 27`.
+   It sends the first line again, as README.md says to, and gets `OK 28`. The seal on record is now the
+   older `S-1`, so honest scans of `S-2` end as `seal_changed`, and that record is permanent. Likewise,
+   a `CONFIRM` sent behind a `SCAN` that gets `try_again` keeps `ERR scans_missing` as its reply. Each
+   reply is true, but README.md doesn't tell scanners to wait for a write that the next one depends on.
+2. **After a backup is restored, a repeat can move a different container.** Back up while warehouse
+   holds `A` and `B`. Hand `A` to ramp in handover 1, ending with `CONFIRM r2 1`, and restore the backup.
+   warehouse opens a handover of `B` to ramp, which is number 1 again, and both scan it. If ramp's
+   scanner now resends `CONFIRM r2 1`, it gets `OK transferred` as before, but ramp has taken `B`, and
+   `A` is with warehouse. README.md advises a backup, but doesn't say that numbers are then reused, or
+   that scanners have to drop their unanswered lines.
+3. **A handover that's opened while the clock is fast outlives its 15 minutes.** In the simulation, one
+   was opened and scanned with the clock a day ahead, and the clock was then put right. `CONFIRM` got
+   `OK transferred` 76 minutes later, and the record ends 23 hours before it opens. NOTES.md says that
+   a deadline goes by the server's clock.
