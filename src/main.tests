@@ -6,7 +6,7 @@ import server/scenarios {
   start, wait, write_bytes,
 }
 import ./model { Model, pick }
-import ./scanners { ask, send, token }
+import ./scanners { ask, send, send_backlog, token }
 
 with scenarios
 
@@ -704,6 +704,22 @@ test "a TRACE that races the end of a handover lists it once" {
     about = "OK 1\n1 AKE1 warehouse ramp"
     expect without_times(found) == without_times("{about} transferred T T AKE1/S1 AKE1/S1")
       or without_times(found) == without_times("{about} awaiting_confirmation T - scanned scanned")
+  })
+}
+
+// ## Backlogs
+
+fn fail_next_sync() {
+  scenarios.main_host().edit_disk(disk => { disk.failing_syncs = 1 })
+}
+
+test "a backlog keeps its order through a failed save" {
+  with_server(() => {
+    expect ask("ramp", "REGISTER register AKE1") == "OK"
+    backlog: List<Text> = ["RESEAL a AKE1 S1 packed", "RESEAL b AKE1 S2 inspected"]
+    fail_next_sync()
+    expect send_backlog("ramp", backlog) == ["ERR try_again", "closed"]
+    expect send_backlog("ramp", backlog) == ["OK 1", "OK 2"]
   })
 }
 

@@ -1,5 +1,5 @@
 // Helpers that play scanners against the real main, on a simulated network, disk and clock.
-import server/scenarios { close, write_bytes }
+import server/scenarios { close, write_bytes, write_bytes_until }
 
 pub fn token(crew: Str) -> Text { "a-long-token-of-{crew}" }
 
@@ -23,4 +23,16 @@ pub fn ask(crew: Str, request: Str, connection: Str = "scanner") -> Text {
   reply: Text = if is_signed_in { send(connection, request) } else { "" }
   close(connection)
   reply
+}
+
+// Signs in on a new connection, and sends the lines together. Returns the replies, followed by
+// "closed" if the server then closed the connection.
+pub fn send_backlog(crew: Str, lines: [Text]) -> List<Text> {
+  expect send("backlog", "AUTH {token(crew)}") == "OK {crew}"
+  heard = write_bytes_until("backlog", "{lines.join("\n")}\n", 10s, _ => false)
+  close("backlog")
+
+  var replies = heard.bytes().utf8_lossy().lines().map(line => copy line)
+  if heard.is_closed() { replies.push("closed") }
+  replies
 }
