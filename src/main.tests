@@ -723,6 +723,55 @@ test "a backlog keeps its order through a failed save" {
   })
 }
 
+test "whatever fails, a backlog that's resent from where it stopped is saved in order" {
+  with_server(() => {
+    expect ask("ramp", "REGISTER register AKE1") == "OK"
+    backlog = [1, 2, 3].map(n => "RESEAL {n} AKE1 S{n} packed")
+    expected: List<Text> = ["OK 1", "OK 2", "OK 3"]
+    replies = simulate(() => send_backlog("ramp", backlog))
+
+    done = replies.count(reply => reply.starts_with("OK"))
+    expect replies[..done] == expected[..done]
+    if done < backlog.size {
+      expect replies[done..] is ["closed"] | ["ERR try_again", "closed"]
+      expect send_backlog("ramp", backlog[done..]) == expected[done..]
+    }
+
+    log = "OK 3\n3 S3 ramp packed T -\n2 S2 ramp packed T -\n1 S1 ramp packed T -"
+    expect_replies([("ramp", "SEALS AKE1", log)])
+  })
+}
+
+test "any backlog stops just where the quota runs out, and goes on as the model says" (seed: u32) {
+  set_time_limit(120s)
+  with_server(() => {
+    var rng = random.new(seed), expected = Model {}
+    var backlog = List<Text>(), replies = List<Text>(), new_writes = List<Int>()
+    for at in 0..12 {
+      id = if rng.below(4) == 0 { rng.below(at + 1) } else { at }
+      request = if at == 0 { "REGISTER 0 AKE1" } else { expected.random_write(edit rng, "{id}") }
+      saved = expected.writes.size
+      replies.append([expected.write("ramp", request), expected.query("ramp", "HOLDER AKE1")])
+      if expected.writes.size > saved { new_writes.push(backlog.size) }
+      backlog.append([request, "HOLDER AKE1"])
+    }
+
+    // Each restart brings the quota back.
+    quota = 1 + rng.below(5)
+    start(["--listen", "127.0.0.1:8090", "--writes-per-hour", "{quota}"])
+    var from = 0
+    for used in quota..new_writes.size by quota {
+      stop = new_writes[used]
+      expect send_backlog("ramp", backlog[from..])
+        == replies[from..stop] + ["ERR over_quota", "closed"]
+      from = stop
+      start([])
+    }
+
+    expect send_backlog("ramp", backlog[from..]) == replies[from..]
+  })
+}
+
 // ## Against the model
 
 // The model doesn't know how long a scene's steps take. receipts.tests compares the times too.

@@ -28,11 +28,11 @@ pub fn ask(crew: Str, request: Str, connection: Str = "scanner") -> Text {
 // Signs in on a new connection, and sends the lines together. Returns the replies, followed by
 // "closed" if the server then closed the connection.
 pub fn send_backlog(crew: Str, lines: [Text]) -> List<Text> {
-  expect send("backlog", "AUTH {token(crew)}") == "OK {crew}"
-  heard = write_bytes_until("backlog", "{lines.join("\n")}\n", 10s, _ => false)
+  sent = "AUTH {token(crew)}\n{lines.join("\n")}\n"
+  heard = write_bytes_until("backlog", sent, 10s, _ => false)
   close("backlog")
 
-  var replies = heard.bytes().utf8_lossy().lines().map(line => copy line)
+  var replies = heard.bytes().utf8_lossy().trim_prefix("OK {crew}\n").lines().map(it => copy it)
   if heard.is_closed() { replies.push("closed") }
   replies
 }

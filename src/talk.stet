@@ -13,7 +13,7 @@ import server/slots
 import server/store
 import ./commands { Policy }
 import ./names { Crew, RequestId }
-import ./protocol { Command, Query }
+import ./protocol { Command, ParseError, Query }
 import ./queries
 import ./receipts
 import ./state { State, database }
@@ -51,6 +51,17 @@ pub fn handle_connection(
     last protocol.parse returned request and request == :write(id, command)
   }
 
+  // Nothing overtakes a write that the scanner has to send again.
+  claim before write(_, _, _, _) { every_write_is_settled() }
+  claim before answer_query(_, _) { every_write_is_settled() }
+
+  // No other reply to a request closes the connection.
+  claim if succeeds {
+    sign_in returned none
+      or protocol.parse failed ParseError.unknown_command
+      or not every_write_is_settled()
+  }
+
   crew = sign_in(edit connection, tokens) else return
   loop {
     line = next_line(edit connection)
@@ -72,6 +83,13 @@ pub fn handle_connection(
     }
 
     connection.send("{reply}\n")
+  }
+}
+
+// Whether each write so far on this connection has had its final reply.
+spec fn every_write_is_settled() -> Bool {
+  write never failed and every write(_, _, _, _) returned reply {
+    reply != "ERR try_again" and reply != "ERR over_quota"
   }
 }
 
