@@ -26,6 +26,7 @@
 12. An entry in a log of seals is never changed or removed, and a repeat never adds one.
 13. Every handover that `TRACE` lists has a scan of exactly that seal, and is in the reply only once.
 14. `TRACE` changes nothing.
+15. No write overtakes an earlier one on its connection that I'm told to send again.
 
 ## Other rules
 - Nobody can override custody. If a holder's crew no longer exists, the operator has to give its name
@@ -53,6 +54,7 @@
   arrive, which closes the connection.
 - An empty line is an unknown command, so it closes the connection.
 - A reply that's ready doesn't wait for a later write on its connection to be saved.
+- A read that gets `try_again` leaves its connection open.
 - A write counts toward the crew's quota once, when its reply is saved, even if that's a refusal. A
   repeat or a `try_again` doesn't count. A restart resets the count.
 - A container can't be removed or renumbered.

@@ -97,6 +97,11 @@ as a UUID. If it gets no reply, it reconnects, signs in and sends the same line.
 original reply, even a refusal, so use a new id to really try again, and `HOLDER` or `STATUS` to see
 how things stand now.
 
+**Backlogs.** A scanner may send many lines together. If a write gets `try_again` or `over_quota`,
+that's the last reply: the server closes the connection, and runs no later line on it. The scanner
+reconnects and resends in order from that line, as after a drop. Repeats and reads work on a new
+connection, even while the disk is full or the quota is used up.
+
 | Error | Meaning |
 |-|-|
 | `already_registered` | The container has a holder |
@@ -114,7 +119,7 @@ The errors below are never kept as an id's reply.
 | Error | Meaning |
 |-|-|
 | `try_again` | The server is full or its disk failed. A write may have been saved, so send the same line again |
-| `over_quota` | Send the same line later. Repeats and reads still work |
+| `over_quota` | Your crew has used up its quota, so send the same line later |
 | `id_reused` | Your crew used that id for a different request |
 | `bad_arguments`, `already_signed_in` | Nothing was done |
 | `not_signed_in`, `bad_token`, `unknown_command`, `too_long` | Nothing was done, and the connection is closed |

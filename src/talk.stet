@@ -64,6 +64,8 @@ pub fn handle_connection(
 
   crew = sign_in(edit connection, tokens) else return
   loop {
+    invariant every_write_is_settled()
+
     line = next_line(edit connection)
     request = protocol.parse(line) catch e {
       connection.send("ERR {e.name}\n")
@@ -83,6 +85,9 @@ pub fn handle_connection(
     }
 
     connection.send("{reply}\n")
+
+    // The scanner has to send this write again, and its later lines mustn't get ahead of it.
+    if request is :write(_, _) and reply is "ERR try_again" | "ERR over_quota" { return }
   }
 }
 
@@ -187,6 +192,8 @@ fn writes_left(quota: rate.Rate, crew: Crew) -> Int? {
 
 // A write that fails may still have been saved. The scanner finds out by sending it again.
 fn report_failure(failure: error.Error) -> Text {
+  claim result == "ERR try_again"
+
   Log.line("the store failed: {failure}")
   "ERR try_again"
 }
