@@ -267,6 +267,20 @@ test "a handover keeps its deadline through a restart with another setting" {
   })
 }
 
+test "a handover that was opened by a fast clock expires once the clock is put right" {
+  ahead = each(day, 30s)
+  with_server(() => {
+    move_clock(ahead)
+    open_and_scan()
+    move_clock(-ahead)
+    expect ask("ramp", "CONFIRM confirm 1") == "ERR ended expired"
+
+    // The next one goes by the right time.
+    expect ask("warehouse", "OPEN again AKE1 ramp") == "OK 2"
+    expect ask("warehouse", "CANCEL cancel 2") == "OK canceled"
+  })
+}
+
 test "the server won't start if handovers would expire at once" {
   scenarios.run(main, autostart: false, settings: [scanners.tokens_setting()], () => {
     expect scenarios.run_command("--listen 127.0.0.1:8090 --expire-after 0s").exit_code == 2
