@@ -10,8 +10,10 @@ import ./state { Container, State }
 // The upper bound is the most that a rate limit can count.
 pub type WritesPerHour = Int where 1 <= it <= 0x7fff_ffff
 
+pub type TimeAllowed = Duration where it > 0s
+
 // What the operator chose when starting the server.
-pub data Policy { crews: List<Crew>, expire_after: Duration, writes_per_hour: WritesPerHour }
+pub data Policy { crews: List<Crew>, expire_after: TimeAllowed, writes_per_hour: WritesPerHour }
 
 // Returns the reply.
 pub fn run(edit state: State, policy: Policy, crew: Crew, command: Command, now: Moment) -> Text {

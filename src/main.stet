@@ -13,7 +13,7 @@ import server/listener
 import server/saved_state
 import server/saved_state_disk
 import server/store
-import ./commands { Policy, WritesPerHour }
+import ./commands { Policy, TimeAllowed, WritesPerHour }
 import ./handover
 import ./names { Crew }
 import ./privacy  // so that its claims are proved
@@ -72,14 +72,13 @@ fn serve(address: net.Address, tokens: config.Tokens, policy: Policy) {
 fn main() {
   system.private_file_modes()  // so that this machine's other users can't read what it saves
   options = cli.read<Options>("custody")
-  if options.expire_after <= 0s {
-    fail cli.invalid("custody", "--expire-after has to be more than 0s")
-  }
+  expire_after = TimeAllowed.of(options.expire_after)
+    else fail cli.invalid("custody", "--expire-after has to be more than 0s")
 
   tokens = config.tokens_from_env("TOKENS")
   policy = Policy {
     crews: crews_in(tokens),
-    expire_after: options.expire_after,
+    expire_after,
     writes_per_hour: options.writes_per_hour,
   }
 

@@ -117,9 +117,25 @@ pub fn Model.write(edit self, crew: Str, request: Str) -> Text {
     return if first.request == request { first.reply } else { "ERR id_reused" }
   }
 
+  @expire_if_early(request.words().list())
   reply = @run(crew, request.words().list())
   @writes.push(Write { crew, request, reply })
   reply
+}
+
+// A new write expires the handover that it's about, if the clock is before that one's opening.
+fn Model.expire_if_early(edit self, words: [Str]) {
+  number: Int? = match words {
+    ["OPEN" | "RESEAL", _, container, ..] => @open_handover(container)
+    ["SCAN" | "CONFIRM" | "CANCEL", _, word, ..] => number_in(word)
+    else => none
+  }
+
+  for edit it in @handovers {
+    if it.number == number and it.ending is none and @now < it.opened_at {
+      it.ending = ("expired", it.opened_at + 15m)
+    }
+  }
 }
 
 fn Model.run(edit self, crew: Str, words: [Str]) -> Text {

@@ -40,6 +40,15 @@ fn check_conversation(seed: Int, length: Int) -> Model {
       is_job_late = rng.below(2) == 0
       if not is_job_late { office.run_expiry_job() }
     }
+
+    // The clock is set back. The job goes first, since the model has expired all that's due.
+    if rng.below(30) == 0 {
+      office.run_expiry_job()
+      is_job_late = false
+      time = [1ms, 1m, 5m, 24h][rng.below(4)]
+      office.now -= time
+      expected.pass_time(-time)
+    }
   }
 
   expected

@@ -105,6 +105,16 @@ pub State is saved_state.Stored {
     endings_are_final = after.handovers.all_old_rows(before.handovers, was => was.ending is none)
     tx.guard_rule("a handover that has ended is never changed or removed", endings_are_final)
 
+    ends_after_opening = after.handovers.all_changes(before.handovers, (_, _, now) => {
+      if now is some(row) and row.ending is some(ending) {
+        ending.at >= row.opened_at
+      } else {
+        true
+      }
+    })
+
+    tx.guard_rule("a handover doesn't end before it opened", ends_after_opening)
+
     receipts_are_final = after.receipts.all_old_rows(before.receipts, _ => false)
     tx.guard_rule("a receipt is never changed or removed", receipts_are_final)
 
@@ -137,6 +147,7 @@ pub State is saved_state.Stored {
       proved require if before.is_valid() { custody_is_earned }
       proved require if before.is_valid() { seal_is_kept }
       proved require if before.is_valid() { holder_reseals }
+      proved require if before.is_valid() { ends_after_opening }
       proved require holder_opens and endings_are_final and receipts_are_final and entries_are_final
     }
   }
@@ -148,6 +159,7 @@ pub spec fn State.is_valid(self) -> Bool {
     and @named_handovers_are_open()
     and @logs_are_counted()
     and @agreed_seals_are_on_record()
+    and @deadlines_follow_openings()
 }
 
 // Every open handover is from its container's holder, and is the one that the container names. So
@@ -191,6 +203,13 @@ spec fn State.agreed_seals_are_on_record(self) -> Bool {
         and @newest_entry(row.container) is some(entry) {
       sent.seal == entry.seal
     }
+  }
+}
+
+// A handover that expires ends at its deadline, so that mustn't be before it opened.
+spec fn State.deadlines_follow_openings(self) -> Bool {
+  every id: HandoverId {
+    if @handovers.row(id) is some(row) { row.opened_at <= row.deadline }
   }
 }
 

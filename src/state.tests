@@ -64,6 +64,13 @@ test "an ended handover and a receipt can't be removed" {
   expect not is_allowed(office => office.state.receipts.remove(("warehouse", "auto-1")))
 }
 
+test "a handover can't be recorded as ending before it opened" {
+  length = each(0s, -1ms)
+  var forged = handover.open("AKE1", "warehouse", "ramp", Moment.epoch(), length)
+  forged.expire()
+  expect is_allowed(office => office.state.handovers.put(HandoverId(3), forged)) == (length == 0s)
+}
+
 test "a container doesn't change hands under another seal, even if both sides scanned it" {
   var office = Desk {}
   office.write("warehouse", "REGISTER", "AKE1")
