@@ -27,6 +27,7 @@
 13. Every handover that `TRACE` lists has a scan of exactly that seal, and is in the reply only once.
 14. `TRACE` changes nothing.
 15. No write overtakes an earlier one on its connection that I'm told to send again.
+16. No handover is recorded as ending before it opened. Older records that do stay as they are.
 
 ## Other rules
 - Nobody can override custody. If a holder's crew no longer exists, the operator has to give its name
@@ -50,6 +51,8 @@
   deadline, though a query may still show it as open until the server has saved the expiry.
 - A deadline goes by the server's clock, keeps running while the server is down, and isn't extended
   by a scan. Setting the clock back doesn't reopen a handover that has expired.
+- A write that finds the clock earlier than a handover's opening expires it even if that write is
+  refused, or is another crew's. A repeat doesn't, and nor does a write about something else.
 - A line that's cut off by a dropped connection isn't run. Nor is one that takes over 30 seconds to
   arrive, which closes the connection.
 - An empty line is an unknown command, so it closes the connection.

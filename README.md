@@ -71,6 +71,11 @@ same one, but another is on record), `container_mismatch` (a side scanned anothe
 `canceled` (by the sender), `declined` (by the receiver) or `expired`. Only `transferred` moves
 custody. After `seal_changed`, the holder records the new seal and opens another handover.
 
+**The clock.** A new `SCAN`, `CONFIRM` or `CANCEL` of an open handover, or `OPEN` or `RESEAL` of its
+container, may find the clock earlier than the handover's opening time. The handover then expires,
+with its deadline as its end time. Until such a write comes, reads may still show it as open.
+Setting the clock back can still lengthen a handover that no write catches in this way.
+
 **Records.** A record is `handover container sender receiver status opened ended sender-scan
 receiver-scan`, with times in RFC 3339 and `-` for what hasn't happened. A scan reads `scanned` while
 the handover is open, and `container/seal` afterward. `HISTORY` gives the newest 100. For the next

@@ -15,6 +15,10 @@ pub type TimeAllowed = Duration where it > 0s
 // What the operator chose when starting the server.
 pub data Policy { crews: List<Crew>, expire_after: TimeAllowed, writes_per_hour: WritesPerHour }
 
+// The time for a change to the records. The store's `tx.now` won't do, since it stands still when
+// the clock is set back by up to a minute, and so hides that the clock is before an opening time.
+pub fn read_clock() -> Moment { Clock.now().round_down(1ms) }
+
 // Returns the reply.
 pub fn run(edit state: State, policy: Policy, crew: Crew, command: Command, now: Moment) -> Text {
   match command {
@@ -101,15 +105,16 @@ fn take_step(edit state: State, crew: Crew, id: HandoverId, step: Step, now: Mom
   current
 }
 
-// A background job calls this at each deadline. The job can run late, so commands call it too.
-// Expiry is saved, and not worked out at each read, so that setting the clock back can't undo it.
+// A background job calls this at each deadline. Commands call it too, since the job can run late,
+// and doesn't notice a clock that's set back. Expiry is saved, and not worked out at each read, so
+// that changing the clock can't undo it.
 pub fn expire_if_overdue(edit state: State, id: HandoverId, now: Moment) {
   // It expires this handover if it's overdue, and changes no other.
   claim every number: HandoverId {
     if number == id
         and (old state).handovers.row(id) is some(was)
         and was.ending is none
-        and now >= was.deadline {
+        and not was.is_in_time(now) {
       state.handovers.row(id) is some(current) and current.has_expired_from(was)
     } else {
       state.handovers.row(number) == (old state).handovers.row(number)

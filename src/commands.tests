@@ -36,6 +36,32 @@ test "an overdue handover doesn't block the next one, and ends as of its deadlin
     == "OK 1 AKE1 warehouse ramp expired 1970-01-01T00:00:00.000Z 1970-01-01T00:15:00.000Z AKE1/S1 AKE1/S1"
 }
 
+test "a confirmation at the opening time isn't too early" {
+  var office = ready_to_confirm()
+  expect office.send("ramp", "CONFIRM a 1") == "OK transferred"
+}
+
+test "a write just before the opening time expires the handover for good, as of its deadline" {
+  (crew, request, reply): (Crew, Str, Str) = each(
+    ("ramp", "CONFIRM a 1", "ERR ended expired"),
+    ("ramp", "SCAN a 1 AKE1 S1", "ERR ended expired"),
+    ("warehouse", "CANCEL a 1", "ERR ended expired"),
+    ("warehouse", "OPEN a AKE1 airline", "OK 2"),
+    ("warehouse", "RESEAL a AKE1 S2 damaged", "OK 1"),
+    ("airline", "CANCEL a 1", "ERR not_party"),
+    ("airline", "OPEN a AKE1 ramp", "ERR not_holder"),
+  )
+  var office = ready_to_confirm()
+  office.now -= 1ms
+  expect office.send(crew, request) == reply
+
+  office.now += 1m
+  expect office.send("ramp", "CONFIRM b 1") == "ERR ended expired"
+  times = "1970-01-01T00:00:00.000Z 1970-01-01T00:15:00.000Z"
+  expect office.send("ramp", "STATUS 1")
+    == "OK 1 AKE1 warehouse ramp expired {times} AKE1/S1 AKE1/S1"
+}
+
 test "a container's first transfer puts the seal on record, and a later one adds nothing" {
   var office = ready_to_confirm()
   expect office.send("airline", "SEALS AKE1") == "OK 0"

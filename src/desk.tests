@@ -29,6 +29,8 @@ pub fn Desk.write(edit self, crew: Crew, verb: Str, arguments: Str) {
 // Catches up with the deadlines, as the server's background job would.
 pub fn Desk.run_expiry_job(edit self) {
   for id in 1..=@state.handover_count {
-    commands.expire_if_overdue(edit @state, HandoverId(id), @now)
+    if @state.handovers.get(HandoverId(id)) is some(it) and it.deadline <= @now {
+      commands.expire_if_overdue(edit @state, HandoverId(id), @now)
+    }
   }
 }

@@ -18,7 +18,7 @@ pub type Outcome =
   | container_mismatch  // One side scanned a container that the handover isn't for.
   | canceled            // The sender called it off.
   | declined            // The receiver called it off.
-  | expired             // Nothing else had ended it by its deadline.
+  | expired             // Nothing else had ended it by the time that it was overdue.
   | seal_changed        // The two sides scanned the same seal, but another was on record.
 
 pub data Ending { outcome: Outcome, at: Moment }
@@ -70,7 +70,14 @@ pub fn Handover.is_open(self) -> Bool { @ending is none }
 
 pub fn Handover.outcome(self) -> Outcome? { @ending?.outcome }
 
-pub fn Handover.is_overdue(self, now: Moment) -> Bool { @is_open() and now >= @deadline }
+// If the clock has been set back to before it opened, nobody can tell how long it's been open. So
+// that counts as overdue too.
+pub fn Handover.is_overdue(self, now: Moment) -> Bool {
+  @is_open() and (now >= @deadline or now < @opened_at)
+}
+
+// Whether a request may move it along at that time.
+pub spec fn Handover.is_in_time(self, now: Moment) -> Bool { @opened_at <= now < @deadline }
 
 // Whether it agrees with `other` on everything that's settled when a handover is opened.
 pub spec fn Handover.has_terms_of(self, other: Handover) -> Bool {

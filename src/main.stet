@@ -50,7 +50,7 @@ fn expire_handovers() {
   jobs.when_due(
     database,
     state => state.handovers.times(it => it.deadline),
-    (state, tx, id) => commands.expire_if_overdue(edit state, id, tx.now),
+    (state, _, id) => commands.expire_if_overdue(edit state, id, commands.read_clock()),
   )
 }
 

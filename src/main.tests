@@ -281,6 +281,27 @@ test "a handover that was opened by a fast clock expires once the clock is put r
   })
 }
 
+test "a handover that's opened just after the clock is set back gets all its time, and no more" {
+  with_server(() => {
+    start(["--listen", "127.0.0.1:8090", "--expire-after", "10s"])
+    expect ask("warehouse", "REGISTER register AKE1") == "OK"
+    move_clock(-50s)
+    expect ask("warehouse", "OPEN open AKE1 ramp") == "OK 1"
+    wait(8s)
+    expect ask("ramp", "SCAN scan 1 AKE1 S1") == "OK awaiting_scans"
+
+    // The store calls the job too early, and may then take a minute to call it again.
+    wait(2s)
+    if each(true, false) {
+      wait(1m)
+    } else {
+      expect ask("ramp", "CANCEL late 1") == "ERR ended expired"
+    }
+
+    expect ask("ramp", "HOLDER AKE1") == "OK warehouse -"
+  })
+}
+
 test "the server won't start if handovers would expire at once" {
   scenarios.run(main, autostart: false, settings: [scanners.tokens_setting()], () => {
     expect scenarios.run_command("--listen 127.0.0.1:8090 --expire-after 0s").exit_code == 2

@@ -109,7 +109,7 @@ pub fn writes_hide_seal(
     is_hidden
   }
 
-  prove if command is :open(_, _) and now < one.deadline { is_hidden }
+  prove if command is :open(_, _) and one.is_in_time(now) { is_hidden }
   prove if command is :open(container, _) and container == one.container { is_hidden }
   prove if command is :open(_, _) { is_hidden }
 

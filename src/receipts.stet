@@ -79,7 +79,7 @@ pub fn run_once(
     if (old state).handovers.row(number) is some(was)
         and state.handovers.row(number) is some(current)
         and current != was {
-      if now >= was.deadline {
+      if not was.is_in_time(now) {
         current.has_expired_from(was)
       } else {
         (crew == was.sender or crew == was.receiver)
@@ -89,12 +89,12 @@ pub fn run_once(
     }
   }
 
-  // A handover that ends before its deadline is recorded with the true cause and time, so no crew
-  // is blamed for an ending that it had no part in.
+  // A handover that ends in time is recorded with the true cause and time, so no crew is blamed for
+  // an ending that it had no part in.
   claim every number: HandoverId {
     if (old state).handovers.row(number) is some(was)
         and was.ending is none
-        and now < was.deadline
+        and was.is_in_time(now)
         and state.handovers.row(number)?.ending is some(ending) {
       ending.at == now and command is :step(_, step) and can_cause(was, crew, step, ending.outcome)
     }
@@ -154,6 +154,15 @@ pub fn run_once(
 
   spec is_new = (old state).receipts.row((crew, id)) is none
 
+  // A new write that finds an open handover out of time expires it, even if the write is refused.
+  claim if is_new
+      and handover_of(old state, command) is some(number)
+      and (old state).handovers.row(number) is some(was)
+      and was.ending is none
+      and not was.is_in_time(now) {
+    state.handovers.row(number) is some(current) and current.has_expired_from(was)
+  }
+
   // A first reply that isn't a refusal says what was done, and that's on record.
   claim if is_new and not result.starts_with("ERR ") {
     replies.is_true_ok(result, old state, state, policy, crew, command, now)
@@ -168,7 +177,7 @@ pub fn run_once(
   claim if result.starts_with("ERR ") {
     every number: HandoverId {
       state.handovers.row(number) == (old state).handovers.row(number)
-        or ((old state).handovers.row(number) is some(was) and now >= was.deadline)
+        or ((old state).handovers.row(number) is some(was) and not was.is_in_time(now))
     }
   }
 
@@ -223,6 +232,15 @@ pub fn run_once(
   reply
 }
 
+// The handover that a command names, or that would stand in its way.
+spec fn handover_of(state: State, command: Command) -> HandoverId? {
+  match command {
+    :step(id, _) => id
+    :open(number, _) | :reseal(number, _, _) => state.containers.row(number)?.open_handover
+    :register(_) => none
+  }
+}
+
 // Whether the command registers this container while it has no holder, or confirms the handover
 // that its holder has opened to this crew.
 spec fn asks_for_custody(
@@ -273,7 +291,7 @@ spec fn can_add(
       and crew == entry.crew
       and state.newest_entry(number)?.seal != entry.seal
       and (if open_handover is some(id) {
-        state.handovers.row(id) is some(pending) and entry.at >= pending.deadline
+        state.handovers.row(id) is some(pending) and not pending.is_in_time(entry.at)
       })
   }
 }

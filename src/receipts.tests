@@ -59,7 +59,7 @@ test "any conversation, with any repeats, goes as the model says" (seed: u32) {
 }
 
 test "a long conversation reaches every ending and every refusal" {
-  finished = check_conversation(1, 3_000)
+  finished = check_conversation(1, 5_000)
   expect Set.of(finished.handovers.filter_map(it => copy it.ending?.0)).size == 7
 
   refusals = finished.writes.filter(it => it.reply.starts_with("ERR "))

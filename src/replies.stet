@@ -130,7 +130,7 @@ spec fn is_true_refusal_of_step(reply: Str, pending: Handover, crew: Crew, step:
 
 // An overdue handover has ended, even if that hasn't been saved yet.
 spec fn outcome_at(current: Handover, now: Moment) -> Outcome? {
-  if current.ending is none and now >= current.deadline {
+  if current.ending is none and not current.is_in_time(now) {
     :expired
   } else {
     current.ending?.outcome

@@ -164,9 +164,12 @@ fn write(policy: Policy, crew: Crew, id: RequestId, command: Command) -> Text {
   quota = rate.Rate { name: "writes", n: policy.writes_per_hour, per: 1h }
   answered = slots.run_when_free("quota {crew}", () => writes_left(quota, crew), forever, () => {
     // The original may still be on its way to the disk, so run_once looks again.
-    (reply, is_new) = database.change(rules.no_caller(), (state, tx) => {
+    (reply, is_new) = database.change(rules.no_caller(), (state, _) => {
       was_used = state.receipts.has((crew, id))
-      (receipts.run_once(edit state, policy, crew, id, command, tx.now), not was_used)
+      (
+        receipts.run_once(edit state, policy, crew, id, command, commands.read_clock()),
+        not was_used,
+      )
     })
 
     if is_new { _ = rate.spend(quota, crew, 1) }  // The slot has kept room for it.

@@ -1,6 +1,6 @@
-// Starts the built server on records from before seals were followed, and from before TRACE. The
-// program of each time wrote its journal as it ran the handover in README.md, so never write
-// before-seals/ or before-trace/ again.
+// Starts the built server on records from before seals were followed, from before TRACE, and from
+// when a handover could end before it opened. The program of each time wrote its journal as it ran
+// the handover in README.md, so never write before-seals/, before-trace/ or fast-clock/ again.
 import exec
 import io
 import net
@@ -9,6 +9,7 @@ import ./harness { Scanner, sign_in, start_server }
 
 const before_seals = embed "before-seals/"
 const before_trace = embed "before-trace/"
+const fast_clock = embed "fast-clock/"
 
 // `scenario` gets the warehouse's scanner and the ramp crew's.
 fn on_old_records<E>(
@@ -51,6 +52,16 @@ fn main() {
     ramp.expect_reply("RESEAL r3 AKE12345BA S-0042 inspected", "OK 1")
     warehouse.expect_reply("SEALS AKE12345BA", "OK 1")
     warehouse.expect_entry("1 S-0042 ramp inspected T 1")
+  })
+
+  // A record that ends before it opens stays as it is, and its container can be handed over again.
+  on_old_records(port, fast_clock, (_, ramp) => {
+    ramp.expect_reply("OPEN r3 AKE12345BA warehouse", "OK 2")
+    ramp.expect_reply("CANCEL r4 1", "ERR ended transferred")
+
+    times = "2027-03-02T09:00:00.416Z 2027-03-01T10:16:01.066Z"
+    scans = "AKE12345BA/S-0042 AKE12345BA/S-0042"
+    ramp.expect_reply("STATUS 1", "OK 1 AKE12345BA warehouse ramp transferred {times} {scans}")
   })
 
   // The old handover is found by its seal.
