@@ -140,6 +140,22 @@ test "the server won't start with a crew's name that the protocol can't carry" {
   })
 }
 
+test "the server won't start with a token that can't sign in, and says why without showing any" {
+  (bad, reason): (Text, Str) = each(
+    ("example token with a space", "space"),
+    ("x".repeat(1_020), "1019 bytes"),
+    ("é".repeat(510), "1019 bytes"),
+  )
+  setting = "TOKENS=ramp:example-token-ramp,warehouse:{bad}"
+  scenarios.run(main, autostart: false, settings: [setting], () => {
+    server = scenarios.start_command("--listen 127.0.0.1:8090")
+    expect server.wait_for_exit(5s) == 2
+    message = server.stdout() + server.stderr()
+    expect message.contains("TOKENS") and message.contains(reason)
+    expect not message.contains("example") and not message.contains(bad.first_bytes(8))
+  })
+}
+
 // ## Custody
 
 test "the crew that registers a container holds it, even after a power failure" {
