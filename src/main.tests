@@ -1,4 +1,5 @@
 // These tests run the real main on a simulated network, disk and clock.
+import json
 import random
 import tasks
 import server/scenarios {
@@ -153,6 +154,40 @@ test "the server won't start with a token that can't sign in, and says why witho
     message = server.stdout() + server.stderr()
     expect message.contains("TOKENS") and message.contains(reason)
     expect not message.contains("example") and not message.contains(bad.first_bytes(8))
+  })
+}
+
+// It has odd characters inside, and is either short or about as long as a line allows. U+10FE80 is
+// one that takes more bytes in a Setting than on the wire.
+fn random_token(edit rng: random.Rng, crew: Str, is_json: Bool) -> Text {
+  var pieces: List<Text> = ["x", " ", ":", "\\", "\{", "}", "é", "\u{a0}", "\u{10fe80}"]
+  if is_json { pieces.append([",", "\""]) }
+  if rng.below(8) == 0 { pieces.append(["\t", "\n", "\r", "\u{c}"]) }
+  begun = "{crew}{pick(edit rng, pieces)}{pick(edit rng, pieces)}"
+  begun + "x".repeat([20, 20, 1_018, 1_019, 1_019, 1_020][rng.below(6)] - begun.size)
+}
+
+test "the server starts just if AUTH can carry every token, and then each signs in" (seed: u32) {
+  set_time_limit(120s)
+  var rng = random.new(seed)
+  is_json = rng.below(2) == 0
+  given = ["warehouse", "ramp"].map(crew => (crew, random_token(edit rng, crew, is_json)))
+  setting = if is_json {
+    " \{{given.map(((crew, it)) => "{json.quote(it)}: {json.quote(crew)}").join(", ")}}"
+  } else {
+    given.map(((crew, it)) => "{crew}:{it}").join(",")
+  }
+
+  scenarios.run(main, autostart: false, settings: ["TOKENS={setting}"], () => {
+    exit_code = scenarios.start_command("--listen 127.0.0.1:8090").wait_for_exit(5s)
+    if given.all(((_, it)) => "AUTH {it}".size <= 1_024 and it.words().count() == 1) {
+      expect exit_code is none
+      for (crew, it) in given {
+        expect send(crew, "AUTH {it}{pick(edit rng, ["", "\r"])}") == "OK {crew}"
+      }
+    } else {
+      expect exit_code == 2
+    }
   })
 }
 
