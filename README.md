@@ -13,7 +13,7 @@ original replies.
 
 | Setting | Meaning |
 |-|-|
-| `TOKENS` | `crew:token` pairs. List a crew once for each of its scanners, and use 16 random bytes, in hex, for each real token. To revoke one, remove it and restart |
+| `TOKENS` | `crew:token` pairs. List a crew once for each of its scanners, and use 16 random bytes, in hex, for each real token. The server exits with code 2 if a token has a space or is over 1,019 bytes, since it could never sign in. To revoke one, remove it and restart |
 | `DATA` | The folder for the records, `data` by default. After the first run, set `DATA_THERE=1`, and the server won't start without them |
 | `--expire-after` | How long a new handover may stay open, `15m` by default |
 | `--writes-per-hour` | Each crew's quota of new writes, `100000` by default |

@@ -21,6 +21,7 @@ import ./queries
 import ./receipts
 import ./state { database }
 import ./talk
+import ./tokens { read_tokens }
 
 // The records change only by a scanner's write or by expiry, so no other path escapes their claims.
 claim never uses saved_state.Database.change except [talk.write, expire_handovers]
@@ -75,7 +76,7 @@ fn main() {
   expire_after = TimeAllowed.of(options.expire_after)
     else fail cli.invalid("custody", "--expire-after has to be more than 0s")
 
-  tokens = config.tokens_from_env("TOKENS")
+  tokens = read_tokens()
   policy = Policy {
     crews: crews_in(tokens),
     expire_after,

@@ -157,12 +157,26 @@ test "the server won't start with a token that can't sign in, and says why witho
   })
 }
 
-// It has odd characters inside, and is either short or about as long as a line allows. U+10FE80 is
-// one that takes more bytes in a Setting than on the wire.
+test "the longest token signs in, and so does one with an accent" {
+  given: Text = each("x".repeat(1_019), "example-token-é-accent")
+  with_server(() => {
+    start(["TOKENS=ramp:example-token-ramp,warehouse:{given}"])
+    expect send("a", "AUTH {given}") == "OK warehouse"
+  })
+}
+
+// In a setting, this stands for a byte that isn't UTF-8.
+const reserved = "\u{10fe80}"
+
+fn fits_auth_line(given: Str) -> Bool {
+  "AUTH {given}".size <= 1_024 and given.words().count() == 1 and not given.contains(reserved)
+}
+
+// It has odd characters inside, and is either short or about as long as a line allows.
 fn random_token(edit rng: random.Rng, crew: Str, is_json: Bool) -> Text {
-  var pieces: List<Text> = ["x", " ", ":", "\\", "\{", "}", "é", "\u{a0}", "\u{10fe80}"]
+  var pieces: List<Text> = ["x", " ", ":", "\\", "\{", "}", "é", "\u{a0}", "\u{1f4e6}"]
   if is_json { pieces.append([",", "\""]) }
-  if rng.below(8) == 0 { pieces.append(["\t", "\n", "\r", "\u{c}"]) }
+  if rng.below(8) == 0 { pieces.append(["\t", "\n", "\r", "\u{c}", reserved]) }
   begun = "{crew}{pick(edit rng, pieces)}{pick(edit rng, pieces)}"
   begun + "x".repeat([20, 20, 1_018, 1_019, 1_019, 1_020][rng.below(6)] - begun.size)
 }
@@ -180,7 +194,7 @@ test "the server starts just if AUTH can carry every token, and then each signs 
 
   scenarios.run(main, autostart: false, settings: ["TOKENS={setting}"], () => {
     exit_code = scenarios.start_command("--listen 127.0.0.1:8090").wait_for_exit(5s)
-    if given.all(((_, it)) => "AUTH {it}".size <= 1_024 and it.words().count() == 1) {
+    if given.all(((_, it)) => fits_auth_line(it)) {
       expect exit_code is none
       for (crew, it) in given {
         expect send(crew, "AUTH {it}{pick(edit rng, ["", "\r"])}") == "OK {crew}"

@@ -18,7 +18,7 @@ import ./queries
 import ./receipts
 import ./state { State, database }
 
-const max_line_size = 1_024
+pub const max_line_size = 1_024
 const sign_in_timeout = 10s
 
 pub const options: listener.Options = listener.Options {
