@@ -51,3 +51,11 @@ pub fn start_server(port: net.Port) -> exec.Child {
   if Exec.stream(server, :output)?.next() is none { panic("the server didn't start") }
   server
 }
+
+// Starts the server, gives `scenario` the warehouse's scanner and the ramp crew's, and stops it.
+pub fn with_scanners<E>(port: net.Port, scenario: fn(edit Scanner, edit Scanner) fails E) {
+  server = start_server(port)
+  var warehouse = sign_in(port, "warehouse"), ramp = sign_in(port, "ramp")
+  scenario(edit warehouse, edit ramp)
+  if exec.stop(server, :term, 10s) is not :exited(0) { panic("the server didn't stop cleanly") }
+}

@@ -1,17 +1,15 @@
 // Starts the built server on records from before seals were followed, from before TRACE, and from
 // when a handover could end before it opened. The program of each time wrote its journal as it ran
 // the handover in README.md, so never write before-seals/, before-trace/ or fast-clock/ again.
-import exec
 import io
 import net
 import settings
-import ./harness { Scanner, sign_in, start_server }
+import ./harness { Scanner, with_scanners }
 
 const before_seals = embed "before-seals/"
 const before_trace = embed "before-trace/"
 const fast_clock = embed "fast-clock/"
 
-// `scenario` gets the warehouse's scanner and the ramp crew's.
 fn on_old_records<E>(
   port: net.Port,
   old_files: [(Str, [u8])],
@@ -20,10 +18,7 @@ fn on_old_records<E>(
   io.make_folders("data")
   for (name, contents) in old_files { io.save("data/{name}", contents) }
 
-  server = start_server(port)
-  var warehouse = sign_in(port, "warehouse"), ramp = sign_in(port, "ramp")
-  scenario(edit warehouse, edit ramp)
-  if exec.stop(server, :term, 10s) is not :exited(0) { panic("the server didn't stop cleanly") }
+  with_scanners(port, scenario)
   io.remove_tree("data")
 }
 
