@@ -26,6 +26,34 @@ their next transfer or `RESEAL`. Back them up first, since the older program ref
 have seals. The first start on records from before `TRACE` indexes their handovers by seal, which
 took under 3 seconds for 300,000.
 
+### Backing up
+Stop the server with Ctrl-C or SIGTERM, and wait until it has exited with code 0. If it crashed, start
+it and stop it again first. Then run this in the folder that you start it from, with the same `DATA`:
+
+    (umask 077 && tar -czf backup.part -C "${DATA:-data}" .) &&
+    sync && mv backup.part backup.tgz && sync && echo "backed up"
+
+Once that prints `backed up`, start the server again. Copy backup.tgz to another machine, since the
+next backup replaces it.
+
+### Restoring
+**A restore forgets every write since the backup, and its reply, and the server then reuses handover
+and entry numbers.** It can't know what the backup lacks. So an old `CONFIRM` that's sent again runs
+as a new one, and can move a different container.
+
+Stop the server, and wait until it has exited. **Have every scanner drop its unanswered lines before
+it reconnects.** Put backup.tgz in the folder that you start the server from, and run this there,
+with the same `DATA`:
+
+    mkdir -p "${DATA:-data}" && folder=$(realpath "${DATA:-data}") &&
+    aside=$(mktemp -d "$folder.XXXXXX") && mkdir -m 700 "$aside/new" &&
+    tar -xzf backup.tgz -C "$aside/new" && sync &&
+    mv "$folder" "$aside/old" && mv "$aside/new" "$folder" && sync &&
+    echo "restored, and the replaced records are in $aside/old"
+
+It refuses a backup that's cut short. Once it prints `restored`, start the server again. **Crews must
+then check who holds what,** with `HOLDER` and `SEALS`, against the real containers and their seals.
+
 ## A handover
 Connect twice, as with `nc 127.0.0.1 7400`.
 
