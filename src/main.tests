@@ -2,6 +2,7 @@
 import json
 import random
 import tasks
+import time
 import server/scenarios {
   DiskFault, checkpoint, close, day, kill, move_clock, power_loss, send_sigterm, set_disk_fault,
   start, wait, write_bytes,
@@ -710,53 +711,54 @@ test "a RESEAL counts toward the quota, and its repeat doesn't" {
 
 // ## Finding a seal
 
-test "handovers are found by a seal's number" {
+// It goes on from `follow_a_seal`, as far as handover 6.
+fn find_by_seal() {
   first = "1 AKE12345BA warehouse ramp transferred T T AKE12345BA/S-0042 AKE12345BA/S-0042"
   second = "2 AKE12345BA ramp warehouse seal_changed T T AKE12345BA/S-0099 AKE12345BA/S-0099"
   third = "3 AKE12345BA ramp warehouse seal_mismatch T T AKE12345BA/s-0099 AKE12345BA/S-0042"
   fourth = "4 AKE12345BA ramp warehouse transferred T T AKE12345BA/S-0099 AKE12345BA/S-0099"
   fifth = "5 PMC777 warehouse ramp container_mismatch T T - AKE12345BA/S-0100"
   sixth = "6 PMC777 warehouse ramp canceled T T PMC777/S-0042 -"
-  with_server(() => {
-    follow_a_seal()
+  follow_a_seal()
 
-    // Either side's scan counts, and a handover is listed once.
-    expect_replies([
-      ("ramp", "TRACE S-0042", "OK 2\n{third}\n{first}"),
-      ("warehouse", "TRACE s-0099", "OK 1\n{third}"),
-    ])
+  // Either side's scan counts, and a handover is listed once.
+  expect_replies([
+    ("ramp", "TRACE S-0042", "OK 2\n{third}\n{first}"),
+    ("warehouse", "TRACE s-0099", "OK 1\n{third}"),
+  ])
 
-    // There are pages.
-    expect_replies([
-      ("ramp", "TRACE S-0099", "OK 2\n{fourth}\n{second}"),
-      ("ramp", "TRACE S-0099 4", "OK 1\n{second}"),
-      ("ramp", "TRACE S-0099 2", "OK 0"),
-    ])
+  // There are pages.
+  expect_replies([
+    ("ramp", "TRACE S-0099", "OK 2\n{fourth}\n{second}"),
+    ("ramp", "TRACE S-0099 4", "OK 1\n{second}"),
+    ("ramp", "TRACE S-0099 2", "OK 0"),
+  ])
 
-    // Part of a seal finds nothing. Nor does one that was only put on record, or a container.
-    for word in ["S-009", "S-0101", "AKE12345BA"] { expect ask("ramp", "TRACE {word}") == "OK 0" }
+  // Part of a seal finds nothing. Nor does one that was only put on record, or a container.
+  for word in ["S-009", "S-0101", "AKE12345BA"] { expect ask("ramp", "TRACE {word}") == "OK 0" }
 
-    for request in ["TRACE", "TRACE S-0042 x", "TRACE S-0042 4 1"] {
-      expect ask("ramp", request) == "ERR bad_arguments"
-    }
+  for request in ["TRACE", "TRACE S-0042 x", "TRACE S-0042 4 1"] {
+    expect ask("ramp", request) == "ERR bad_arguments"
+  }
 
-    // A scan of the wrong container counts.
-    expect_replies([
-      ("warehouse", "OPEN w15 PMC777 ramp", "OK 5"),
-      ("ramp", "SCAN r12 5 AKE12345BA S-0100", "OK container_mismatch"),
-      ("warehouse", "TRACE S-0100", "OK 1\n{fifth}"),
-    ])
+  // A scan of the wrong container counts.
+  expect_replies([
+    ("warehouse", "OPEN w15 PMC777 ramp", "OK 5"),
+    ("ramp", "SCAN r12 5 AKE12345BA S-0100", "OK container_mismatch"),
+    ("warehouse", "TRACE S-0100", "OK 1\n{fifth}"),
+  ])
 
-    // The same seal turns up on another container.
-    expect_replies([
-      ("warehouse", "OPEN w16 PMC777 ramp", "OK 6"),
-      ("warehouse", "SCAN w17 6 PMC777 S-0042", "OK awaiting_scans"),
-      ("warehouse", "CANCEL w18 6", "OK canceled"),
-    ])
-    start([])
-    expect_replies([("ramp", "TRACE S-0042", "OK 3\n{sixth}\n{third}\n{first}")])
-  })
+  // The same seal turns up on another container.
+  expect_replies([
+    ("warehouse", "OPEN w16 PMC777 ramp", "OK 6"),
+    ("warehouse", "SCAN w17 6 PMC777 S-0042", "OK awaiting_scans"),
+    ("warehouse", "CANCEL w18 6", "OK canceled"),
+  ])
+  start([])
+  expect_replies([("ramp", "TRACE S-0042", "OK 3\n{sixth}\n{third}\n{first}")])
 }
+
+test "handovers are found by a seal's number" { with_server(find_by_seal) }
 
 test "a receiver can't use TRACE to try out seals, and finds the sender's once it has expired" {
   with_server(() => {
@@ -772,6 +774,18 @@ test "a receiver can't use TRACE to try out seals, and finds the sender's once i
     move_clock(15m)
     wait(5s)
     expect_replies([("ramp", "TRACE S1", "OK 1\n1 AKE1 warehouse ramp expired T T AKE1/S1 -")])
+  })
+}
+
+test "a scan that arrives after a CANCEL is refused, and isn't recorded" {
+  with_server(() => {
+    open_handover()
+    expect_replies([
+      ("warehouse", "CANCEL cancel 1", "OK canceled"),
+      ("ramp", "SCAN scan 1 AKE1 S1", "ERR ended canceled"),
+      ("ramp", "STATUS 1", "OK 1 AKE1 warehouse ramp canceled T T - -"),
+      ("ramp", "TRACE S1", "OK 0"),
+    ])
   })
 }
 
@@ -869,6 +883,92 @@ test "any backlog stops just where the quota runs out, and goes on as the model 
     }
 
     expect send_backlog("ramp", backlog[from..]) == replies[from..]
+  })
+}
+
+// ## One server through failed saves, the quota and a fast clock
+
+// It leaves the ramp crew with AKE900, after handover 7.
+fn resend_after_failed_saves() {
+  expect ask("warehouse", "REGISTER w19 AKE900") == "OK"
+  reseals: List<Text> = ["RESEAL w20 AKE900 S-1 packed", "RESEAL w21 AKE900 S-2 inspected"]
+  fail_next_sync()
+  expect send_backlog("warehouse", reseals) == ["ERR try_again", "closed"]
+  expect send_backlog("warehouse", reseals) == ["OK 1", "OK 2"]
+  log = "OK 2\n2 S-2 warehouse inspected T -\n1 S-1 warehouse packed T -"
+  expect_replies([
+    ("warehouse", "SEALS AKE900", log),
+    ("warehouse", "OPEN w22 AKE900 ramp", "OK 7"),
+    ("warehouse", "SCAN w23 7 AKE900 S-2", "OK awaiting_scans"),
+  ])
+
+  // A confirmation isn't used up behind a scan that wasn't saved.
+  steps: List<Text> = ["SCAN r13 7 AKE900 S-2", "CONFIRM r14 7"]
+  fail_next_sync()
+  expect send_backlog("ramp", steps) == ["ERR try_again", "closed"]
+  expect send_backlog("ramp", steps) == ["OK awaiting_confirmation", "OK transferred"]
+}
+
+// It leaves the ramp crew with AKE901 to AKE903.
+fn resend_after_the_quota() {
+  start(["--listen", "127.0.0.1:8090", "--writes-per-hour", "1"])
+  expect send("second", "AUTH {token("ramp")}") == "OK ramp"
+  expect send_backlog("ramp", ["REGISTER r15 AKE901", "REGISTER r16 AKE902", "HOLDER AKE901"])
+    == ["OK", "ERR over_quota", "closed"]
+  expect send("second", "REGISTER r15 AKE901") == "OK"
+  expect send("second", "HOLDER AKE902") == "ERR unknown_container"
+  start(["--listen", "127.0.0.1:8090"])
+  expect ask("ramp", "REGISTER r16 AKE902") == "OK"
+
+  // Other refusals don't stop a backlog.
+  backlog = ["r17 AKE901", "r17 AKE903", "r18", "r18 AKE903"].map(rest => "REGISTER {rest}")
+  expect send_backlog("ramp", backlog)
+    == ["ERR already_registered", "ERR id_reused", "ERR bad_arguments", "OK"]
+}
+
+fn put_a_fast_clock_right() {
+  move_clock(day)
+  expect_replies([
+    ("ramp", "OPEN r19 AKE900 warehouse", "OK 8"),
+    ("ramp", "SCAN r20 8 AKE900 S-2", "OK awaiting_scans"),
+    ("warehouse", "SCAN w24 8 AKE900 S-2", "OK awaiting_confirmation"),
+    ("ramp", "OPEN r21 AKE901 warehouse", "OK 9"),
+    ("ramp", "OPEN r22 AKE902 warehouse", "OK 10"),
+  ])
+
+  move_clock(-day)
+  expect_replies([
+    ("warehouse", "SCAN w24 8 AKE900 S-2", "OK awaiting_confirmation"),
+    ("warehouse", "CONFIRM w25 8", "ERR ended expired"),
+    ("warehouse", "HOLDER AKE900", "OK ramp -"),
+    ("ramp", "OPEN r23 AKE901 warehouse", "OK 11"),
+    ("ramp", "RESEAL r24 AKE902 S-3 packed", "OK 1"),
+    ("ramp", "STATUS 8", "OK 8 AKE900 ramp warehouse expired T T AKE900/S-2 AKE900/S-2"),
+    ("ramp", "STATUS 9", "OK 9 AKE901 ramp warehouse expired T T - -"),
+    ("ramp", "STATUS 10", "OK 10 AKE902 ramp warehouse expired T T - -"),
+  ])
+  for number in 8..=10 {
+    words = ask("ramp", "STATUS {number}").words().map(word => copy word)
+    expect time.parse(words[7]) == (time.parse(words[6]) else panic("it has opened")) + 15m
+  }
+
+  // A step back that stays after the opening does no harm.
+  move_clock(10m)
+  wait(5s)
+  move_clock(-5m)
+  expect_replies([
+    ("ramp", "SCAN r25 11 AKE901 S-4", "OK awaiting_scans"),
+    ("warehouse", "SCAN w26 11 AKE901 S-4", "OK awaiting_confirmation"),
+    ("warehouse", "CONFIRM w27 11", "OK transferred"),
+  ])
+}
+
+test "the records stay in order through failed saves, the quota and a fast clock" {
+  with_server(() => {
+    find_by_seal()
+    resend_after_failed_saves()
+    resend_after_the_quota()
+    put_a_fast_clock_right()
   })
 }
 
