@@ -1,11 +1,7 @@
 # Notes
 
 ## Open questions
-- **Should `TRACE` find an open handover by another crew's scan?** Its ticket counts every scan, but
-  a side could then try seals until the handover was listed, and send the other's without looking at
-  the container. That would break rule 9, so here an open handover is found only by a crew's own
-  scan. It's hidden from crews that have no part in it too, as the scans in its record are. Everyone
-  finds it once it has ended, which is by its deadline.
+None.
 
 ## Rules that must always hold
 1. Every registered container has exactly one holder, at every moment.
@@ -28,6 +24,7 @@
 14. `TRACE` changes nothing.
 15. No write overtakes an earlier one on its connection that I'm told to send again.
 16. No handover is recorded as ending before it opened. Older records that do stay as they are.
+17. If the server starts, every token that it was given can sign in.
 
 ## Other rules
 - Nobody can override custody. If a holder's crew no longer exists, the operator has to give its name
@@ -51,8 +48,9 @@
   deadline, though a query may still show it as open until the server has saved the expiry.
 - A deadline goes by the server's clock, keeps running while the server is down, and isn't extended
   by a scan. Setting the clock back doesn't reopen a handover that has expired.
-- A write that finds the clock earlier than a handover's opening expires it even if that write is
-  refused, or is another crew's. A repeat doesn't, and nor does a write about something else.
+- A write that finds the clock earlier than a handover's opening, by even a millisecond, expires it
+  even if that write is refused, or is another crew's. A repeat doesn't, and nor does a write about
+  something else. Exactly at the opening time isn't too early.
 - A line that's cut off by a dropped connection isn't run. Nor is one that takes over 30 seconds to
   arrive, which closes the connection.
 - An empty line is an unknown command, so it closes the connection.

@@ -98,11 +98,13 @@ or an id is 1 to 64 visible ASCII characters.
 same one, but another is on record), `container_mismatch` (a side scanned another container),
 `canceled` (by the sender), `declined` (by the receiver) or `expired`. Only `transferred` moves
 custody. After `seal_changed`, the holder records the new seal and opens another handover.
+A scan that arrives after a `CANCEL` is refused and isn't recorded, so no record or `TRACE` shows it.
 
 **The clock.** A new `SCAN`, `CONFIRM` or `CANCEL` of an open handover, or `OPEN` or `RESEAL` of its
 container, may find the clock earlier than the handover's opening time. The handover then expires,
 with its deadline as its end time. Until such a write comes, reads may still show it as open.
 Setting the clock back can still lengthen a handover that no write catches in this way.
+An older record that ends before it opens stays as it is.
 
 **Records.** A record is `handover container sender receiver status opened ended sender-scan
 receiver-scan`, with times in RFC 3339 and `-` for what hasn't happened. A scan reads `scanned` while
@@ -151,8 +153,8 @@ The errors below are never kept as an id's reply.
 
 | Error | Meaning |
 |-|-|
-| `try_again` | The server is full or its disk failed. A write may have been saved, so send the same line again |
-| `over_quota` | Your crew has used up its quota, so send the same line later |
+| `try_again` | The server is full or its disk failed. A write may have been saved, so send the same line again. After a write, the connection is closed |
+| `over_quota` | Your crew has used up its quota, so send the same line later. The connection is closed |
 | `id_reused` | Your crew used that id for a different request |
 | `bad_arguments`, `already_signed_in` | Nothing was done |
 | `not_signed_in`, `bad_token`, `unknown_command`, `too_long` | Nothing was done, and the connection is closed |
@@ -174,9 +176,13 @@ A "first" reply is the reply to a write whose id is new.
   that are open.
 - A handover changes only by a request from one of its sides that names it, or by expiring. Its
   container, its crews and its deadline never change.
-- A handover that ends before its deadline is recorded with the true cause and time: the receiver's
-  confirmation, a scan that disagreed, or a `CANCEL` from the side that the status names.
-- Expiry ends only a handover that's overdue, and never moves custody or changes a log of seals.
+- Expiry ends only a handover that's overdue, which means that the time is at or after its deadline,
+  or before its opening. It never moves custody or changes a log of seals.
+- A new write expires an overdue handover if it names that handover, or is an `OPEN` or a `RESEAL` of
+  its container.
+- Any other ending is recorded with the true cause and time: the receiver's confirmation, a scan that
+  disagreed, or a `CANCEL` from the side that the status names.
+- No change records a handover as ending before it opened.
 
 **The seal on record**
 - A container that has a seal on record changes hands only under that seal. After any transfer, the
@@ -189,7 +195,7 @@ A "first" reply is the reply to a write whose id is new.
   handover that was just confirmed. Any other has the seal and the reason from the holder's own
   `RESEAL`.
 - A `RESEAL` adds an entry only if its seal differs from the one on record, and any handover has ended
-  or reached its deadline.
+  or is overdue.
 
 **Replies**
 - A repeat changes nothing, and gets the reply that was saved with the original. Any other request
@@ -227,6 +233,7 @@ A "first" reply is the reply to a write whose id is new.
   was parsed, in the name of that token's crew.
 - Unless it's `over_quota` or `try_again`, a write's reply comes from a saved reply, or waits until
   the store has finished with the change and reported no failure.
+- Once a write gets `over_quota` or `try_again`, its connection runs no other read or write.
 
 ### Where the proofs stop
 They take the libraries' word for what the store saves and reads, and for whose token is whose. They
@@ -237,6 +244,7 @@ copy, the server can start without its latest writes, and may give no warning.
 **Also checked at run time,** on every change to the store:
 - A holder changes only by a transfer, under the seal on record if there is one.
 - Only the holder opens a handover.
+- A handover doesn't end before it opened.
 - A new seal on record is in the holder's name, and leaves no handover open.
 - Ended handovers, saved replies and entries are never changed.
 
@@ -245,11 +253,13 @@ other.
 
 **Only tested:**
 - Saving: that each change is really saved, that a read sees the latest records, that replies stay
-  true through crashes, power failures and a full disk, and that older records still open.
+  true through crashes, power failures and a full disk, that older records still open, and that the
+  steps for backing up and restoring work.
 - Connections: reading and parsing lines, that the token checked is the one that was sent, sending
-  replies, timeouts, and races between scanners.
+  replies, closing, timeouts, and races between scanners.
 - That a fair request gets run, and isn't wrongly told `bad_arguments`, `over_quota` or `try_again`.
-  Also the settings, the quota's count, and which refusal is given if several are true.
+  Also the settings, that every token can sign in, the quota's count, and which refusal is given if
+  several are true.
 - Pages: which handovers a `HISTORY` finds and which entries a `SEALS` finds, and their order. That a
   `TRACE` misses no handover and keeps to `before`, and that what it leaves out gives away no hidden
   scan.
@@ -264,8 +274,8 @@ that for the whole server too, apart from the times.
 handovers of one container, and that `TRACE` doesn't, up to 300,000 handovers, half with one seal.
 
 ## The code
-In src/, main.stet starts the server and talk.stet handles each connection, with protocol.stet to
-parse its lines. A write goes through receipts.stet, which catches repeats, to commands.stet, and a
-read goes to queries.stet. handover.stet has the rules for one handover, seals.stet has a log's
-entries, and state.stet has the tables and the rules for every change to them. replies.stet and
-privacy.stet are only for proofs, and model.tests is the plain model.
+In src/, main.stet starts the server, tokens.stet reads `TOKENS`, and talk.stet handles each
+connection, with protocol.stet to parse its lines. A write goes through receipts.stet, which catches
+repeats, to commands.stet, and a read goes to queries.stet. handover.stet has the rules for one
+handover, seals.stet has a log's entries, and state.stet has the tables and the rules for every change
+to them. replies.stet and privacy.stet are only for proofs, and model.tests is the plain model.

@@ -55,7 +55,7 @@ pub fn handle_connection(
   claim before write(_, _, _, _) { every_write_is_settled() }
   claim before answer_query(_, _) { every_write_is_settled() }
 
-  // No other reply to a request closes the connection.
+  // Once a scanner has signed in, only that or an unknown command makes this function hang up.
   claim if succeeds {
     sign_in returned none
       or protocol.parse failed ParseError.unknown_command
