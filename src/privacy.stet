@@ -104,12 +104,17 @@ pub fn writes_hide_seal(
 
   // The proof is too long unless it takes one kind of command at a time.
   prove if command is :register(_) { is_hidden }
+
+  // An OPEN needs a long search unless it's split further. It may never read this handover.
   prove if command is :open(container, _)
       and state.containers.row(container)?.open_handover != number {
     is_hidden
   }
 
+  // It doesn't expire one that's in time.
   prove if command is :open(_, _) and one.is_in_time(now) { is_hidden }
+
+  // Expiring one frees its container, whichever seals were scanned.
   prove if command is :open(container, _) and container == one.container { is_hidden }
   prove if command is :open(_, _) { is_hidden }
 

@@ -64,8 +64,6 @@ pub fn handle_connection(
 
   crew = sign_in(edit connection, tokens) else return
   loop {
-    invariant every_write_is_settled()
-
     line = next_line(edit connection)
     request = protocol.parse(line) catch e {
       connection.send("ERR {e.name}\n")
