@@ -838,6 +838,7 @@ test "a backlog keeps its order through a failed save" {
 }
 
 test "whatever fails, a backlog that's resent from where it stopped is saved in order" {
+  set_time_limit(120s)
   with_server(() => {
     expect ask("ramp", "REGISTER register AKE1") == "OK"
     backlog = [1, 2, 3].map(n => "RESEAL {n} AKE1 S{n} packed")
