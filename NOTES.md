@@ -1,8 +1,5 @@
 # Notes
 
-## Open questions
-None.
-
 ## Rules that must always hold
 1. Every registered container has exactly one holder, at every moment.
 2. A container stays mine until the receiver I named has confirmed, and we have both scanned that
@@ -23,39 +20,35 @@ None.
 13. Every handover that `TRACE` lists has a scan of exactly that seal, and is in the reply only once.
 14. `TRACE` changes nothing.
 15. No write overtakes an earlier one on its connection that I'm told to send again.
-16. No handover is recorded as ending before it opened. Older records that do stay as they are.
+16. The server never records a handover as ending before it opened.
 17. If the server starts, every token that it was given can sign in.
 
 ## Other rules
-- Nobody can override custody. If a holder's crew no longer exists, the operator has to give its name
-  a token again.
-- When the server is full, any new connection, even one with no token, can take the place of a scanner
-  that's been silent for 5 seconds, which then has to reconnect.
-- Only the second scan is compared with the seal on record, and only if the two scans agree.
-- A `RESEAL` is refused for the first that's true of `unknown_container`, `not_holder`, `already_open`
-  and `same_seal`. An earlier seal, or another container's, is allowed.
-- A handover that has reached its deadline doesn't block a `RESEAL`, which saves its expiry.
+- Custody belongs to a crew, so any of its scanners can carry on with a handover that another began.
+  Nobody can override it: a crew that loses its tokens keeps its containers, its scans and its
+  replies, and the operator has to give its name a token again.
+- A container can't be removed or renumbered.
+- An `OPEN` or a `RESEAL` is refused for the first that's true of `unknown_container`, `not_holder`
+  and `already_open`, before its receiver or its seal is looked at.
+- Seals are compared exactly, so case and leading zeros matter. Only the second scan is compared with
+  the seal on record, and only if the two scans agree.
+- A `RESEAL` may bring back an earlier seal, or use another container's.
 - An entry names the container's latest handover, however that ended, even one from before seals were
   followed. Its time is the server's clock, so only the entries' numbers give their order for certain.
-- `RESEAL` and `SEALS` don't slow down as a container's log or history grows.
-- A `SCAN` that was refused doesn't count for `TRACE`.
-- An open handover that `TRACE` hides from a crew takes no place in its page or its count.
-- `TRACE` doesn't slow down as the records grow.
-- Custody belongs to a crew, so any of its scanners can carry on with a handover that another began.
-- A scan of the wrong container ends the handover even if it was a slip. The holder opens a new one.
-- Seals are compared exactly, so case and leading zeros matter.
-- A request that arrives exactly at the deadline is too late. An expired handover's end time is its
-  deadline, though a query may still show it as open until the server has saved the expiry.
-- A deadline goes by the server's clock, keeps running while the server is down, and isn't extended
-  by a scan. Setting the clock back doesn't reopen a handover that has expired.
-- A write that finds the clock earlier than a handover's opening, by even a millisecond, expires it
-  even if that write is refused, or is another crew's. A repeat doesn't, and nor does a write about
-  something else. Exactly at the opening time isn't too early.
-- A line that's cut off by a dropped connection isn't run. Nor is one that takes over 30 seconds to
-  arrive, which closes the connection.
-- An empty line is an unknown command, so it closes the connection.
-- A reply that's ready doesn't wait for a later write on its connection to be saved.
-- A read that gets `try_again` leaves its connection open.
+- A `SCAN` that was refused doesn't count for `TRACE`, and an open handover that `TRACE` hides from a
+  crew takes no place in its page or its count.
+- `RESEAL`, `SEALS` and `TRACE` don't slow down as the saved data grows.
+- A handover is in time from the millisecond of its opening until just before its deadline, by the
+  server's clock. The deadline keeps running while the server is down, and a scan doesn't extend it.
+  A new write that finds the handover out of time expires it, even if that write is refused or is
+  another crew's, so it doesn't block an `OPEN` or a `RESEAL`. A repeat doesn't expire it, and nor does
+  a write about something else. A read may show it as open until the expiry is saved. Its end time is
+  then its deadline, and setting the clock back doesn't reopen it.
+- A repeat may differ from its original in its spaces, and in leading zeros in the handover's number.
 - A write counts toward the crew's quota once, when its reply is saved, even if that's a refusal. A
   repeat or a `try_again` doesn't count. A restart resets the count.
-- A container can't be removed or renumbered.
+- A line that's cut off by a dropped connection isn't run. Nor is one that takes over 30 seconds to
+  arrive, which closes the connection. An empty line is an unknown command.
+- A reply that's ready doesn't wait for a later write on its connection to be saved.
+- When the server is full, any new connection, even one with no token, can take the place of a scanner
+  that's been silent for 5 seconds, which then has to reconnect.

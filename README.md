@@ -97,7 +97,8 @@ or an id is 1 to 64 visible ASCII characters.
 `transferred`, `seal_mismatch` (the sides scanned different seals), `seal_changed` (they scanned the
 same one, but another is on record), `container_mismatch` (a side scanned another container),
 `canceled` (by the sender), `declined` (by the receiver) or `expired`. Only `transferred` moves
-custody. After `seal_changed`, the holder records the new seal and opens another handover.
+custody. After `seal_changed`, the holder records the new seal and opens another handover. A scan of
+the wrong container ends the handover even if it was a slip, and the holder opens a new one.
 A scan that arrives after a `CANCEL` is refused and isn't recorded, so no record or `TRACE` shows it.
 
 **The clock.** A new `SCAN`, `CONFIRM` or `CANCEL` of an open handover, or `OPEN` or `RESEAL` of its
@@ -153,7 +154,7 @@ The errors below are never kept as an id's reply.
 
 | Error | Meaning |
 |-|-|
-| `try_again` | The server is full or its disk failed. A write may have been saved, so send the same line again. After a write, the connection is closed |
+| `try_again` | The server is full or its disk failed. A write may have been saved, so send the same line again. The connection is closed after a write, but not after a read |
 | `over_quota` | Your crew has used up its quota, so send the same line later. The connection is closed |
 | `id_reused` | Your crew used that id for a different request |
 | `bad_arguments`, `already_signed_in` | Nothing was done |
