@@ -8,8 +8,18 @@ import ./state { State }
 
 pub data Desk { state: State = State {}, now: Moment = Moment.epoch(), request_count: Int = 0 }
 
-pub fn policy() -> Policy {
+fn policy() -> Policy {
   Policy { crews: ["warehouse", "ramp", "airline"], expire_after: 15m, writes_per_hour: 100_000 }
+}
+
+// The warehouse holds AKE1, and has opened handover 1 to the ramp crew. Each crew in `scanned_by`
+// has then scanned AKE1 and the seal S1.
+pub fn Desk.with_open_handover(scanned_by: [Crew] = []) -> Desk {
+  var desk = Desk {}
+  desk.write("warehouse", "REGISTER", "AKE1")
+  desk.write("warehouse", "OPEN", "AKE1 ramp")
+  for crew in scanned_by { desk.write(crew, "SCAN", "1 AKE1 S1") }
+  desk
 }
 
 pub fn Desk.send(edit self, crew: Crew, line: Str) -> Text {

@@ -1,22 +1,14 @@
 import ./desk { Desk }
 import ./names { Crew }
 
-fn with_open_handover() -> Desk {
-  var office = Desk {}
-  office.write("warehouse", "REGISTER", "AKE1")
-  office.write("warehouse", "OPEN", "AKE1 ramp")
-  office
-}
-
 test "a handover's scans are shown only once it has ended" {
-  var office = with_open_handover()
-  office.write("warehouse", "SCAN", "1 AKE1 S1")
-  expect office.send("ramp", "STATUS 1")
+  var desk = Desk.with_open_handover(scanned_by: ["warehouse"])
+  expect desk.send("ramp", "STATUS 1")
     == "OK 1 AKE1 warehouse ramp awaiting_scans 1970-01-01T00:00:00.000Z - scanned -"
 
-  office.now += 90s
-  office.write("ramp", "SCAN", "1 AKE1 S2")
-  expect office.send("ramp", "STATUS 1")
+  desk.now += 90s
+  desk.write("ramp", "SCAN", "1 AKE1 S2")
+  expect desk.send("ramp", "STATUS 1")
     == "OK 1 AKE1 warehouse ramp seal_mismatch 1970-01-01T00:00:00.000Z 1970-01-01T00:01:30.000Z AKE1/S1 AKE1/S2"
 }
 
@@ -26,24 +18,23 @@ test "neither side's seal is shown while a handover is open, even once both have
     (["ramp"], "awaiting_scans", "- scanned"),
     (["ramp", "warehouse"], "awaiting_confirmation", "scanned scanned"),
   )
-  var office = with_open_handover()
-  for crew in scanners { office.write(crew, "SCAN", "1 AKE1 S1") }
+  var desk = Desk.with_open_handover(scanned_by: scanners)
 
   record = "1 AKE1 warehouse ramp {status} 1970-01-01T00:00:00.000Z - {scans}"
-  expect office.send("warehouse", "STATUS 1") == "OK {record}"
-  expect office.send("warehouse", "HISTORY AKE1") == "OK 1\n{record}"
-  expect office.send("warehouse", "HISTORY AKE1 2") == "OK 1\n{record}"
+  expect desk.send("warehouse", "STATUS 1") == "OK {record}"
+  expect desk.send("warehouse", "HISTORY AKE1") == "OK 1\n{record}"
+  expect desk.send("warehouse", "HISTORY AKE1 2") == "OK 1\n{record}"
 }
 
 test "a history has just that container's handovers, newest first" {
-  var office = with_open_handover()
-  office.write("ramp", "SCAN", "1 AKE11 S1")
-  office.write("airline", "REGISTER", "AKE11")
-  expect office.send("ramp", "HISTORY AKE11") == "OK 0"
+  var desk = Desk.with_open_handover()
+  desk.write("ramp", "SCAN", "1 AKE11 S1")
+  desk.write("airline", "REGISTER", "AKE11")
+  expect desk.send("ramp", "HISTORY AKE11") == "OK 0"
 
-  office.write("airline", "OPEN", "AKE11 ramp")
-  office.write("warehouse", "OPEN", "AKE1 airline")
-  expect office.send("ramp", "HISTORY AKE1").lines() == [
+  desk.write("airline", "OPEN", "AKE11 ramp")
+  desk.write("warehouse", "OPEN", "AKE1 airline")
+  expect desk.send("ramp", "HISTORY AKE1").lines() == [
     "OK 2",
     "3 AKE1 warehouse airline awaiting_scans 1970-01-01T00:00:00.000Z - - -",
     "1 AKE1 warehouse ramp container_mismatch 1970-01-01T00:00:00.000Z 1970-01-01T00:00:00.000Z - AKE11/S1",
@@ -51,25 +42,25 @@ test "a history has just that container's handovers, newest first" {
 }
 
 test "a long history comes in pages of 100" {
-  var office = with_open_handover()
+  var desk = Desk.with_open_handover()
   for id in 1..=101 {
-    office.write("warehouse", "CANCEL", "{id}")
-    office.write("warehouse", "OPEN", "AKE1 ramp")
+    desk.write("warehouse", "CANCEL", "{id}")
+    desk.write("warehouse", "OPEN", "AKE1 ramp")
   }
 
-  first = office.send("ramp", "HISTORY AKE1")
+  first = desk.send("ramp", "HISTORY AKE1")
   expect first.starts_with("OK 100\n102 ") and first.lines()[100].starts_with("3 ")
-  second = office.send("ramp", "HISTORY AKE1 3")
+  second = desk.send("ramp", "HISTORY AKE1 3")
   expect second.lines().map(line => line.cut(' ').0) == ["OK", "2", "1"]
-  expect office.send("ramp", "HISTORY AKE1 1") == "OK 0"
+  expect desk.send("ramp", "HISTORY AKE1 1") == "OK 0"
 }
 
 test "a long log comes in pages of 100, and has just that container's entries" {
-  var office = Desk {}
+  var desk = Desk {}
   for container in ["AKE", "AKE1", "AKE11"] {
-    office.write("ramp", "REGISTER", container)
+    desk.write("ramp", "REGISTER", container)
     for n in 1..=102 {
-      office.write("ramp", "RESEAL", "{container} {container}-{n} packed")
+      desk.write("ramp", "RESEAL", "{container} {container}-{n} packed")
     }
   }
 
@@ -80,84 +71,83 @@ test "a long log comes in pages of 100, and has just that container's entries" {
     expected.add("\n{n} AKE1-{n} ramp packed 1970-01-01T00:00:00.000Z -")
   }
 
-  expect office.send("airline", "SEALS AKE1 {before}") == expected
-  expect office.send("airline", "SEALS AKE1 {each(0, 1)}") == "OK 0"
+  expect desk.send("airline", "SEALS AKE1 {before}") == expected
+  expect desk.send("airline", "SEALS AKE1 {each(0, 1)}") == "OK 0"
 }
 
 // Returns the numbers of the handovers that a TRACE lists, once it has checked their records.
-fn traced(edit office: Desk, crew: Crew, arguments: Str) -> List<Int> {
-  reply = office.send(crew, "TRACE {arguments}")
+fn traced(edit desk: Desk, crew: Crew, arguments: Str) -> List<Int> {
+  reply = desk.send(crew, "TRACE {arguments}")
   records = reply.lines()[1..]
   expect reply.lines()[0] == "OK {records.size}"
   for record in records {
-    expect office.send(crew, "STATUS {record.cut(' ').0}") == "OK {record}"
+    expect desk.send(crew, "STATUS {record.cut(' ').0}") == "OK {record}"
   }
 
   records.map(record => record.cut(' ').0.to_int() else panic("a record begins with its number"))
 }
 
 test "a TRACE compares seals exactly, and leaves out a scan that was refused" {
-  var office = with_open_handover()
-  office.write("warehouse", "SCAN", "1 AKE1 S01")
-  expect office.send("warehouse", "SCAN again 1 AKE1 S2") == "ERR already_scanned"
-  office.write("ramp", "CANCEL", "1")
-  expect traced(edit office, "airline", "S01") == [1]
-  expect traced(edit office, "airline", each("S0", "S011", "S1", "s01", "AKE1/S01", "S2")) == []
+  var desk = Desk.with_open_handover()
+  desk.write("warehouse", "SCAN", "1 AKE1 S01")
+  expect desk.send("warehouse", "SCAN again 1 AKE1 S2") == "ERR already_scanned"
+  desk.write("ramp", "CANCEL", "1")
+  expect traced(edit desk, "airline", "S01") == [1]
+  expect traced(edit desk, "airline", each("S0", "S011", "S1", "s01", "AKE1/S01", "S2")) == []
 }
 
 test "a seal's handovers come in pages of 100" {
-  var office = Desk {}
-  office.write("warehouse", "REGISTER", "AKE1")
+  var desk = Desk {}
+  desk.write("warehouse", "REGISTER", "AKE1")
   var from: Crew = "warehouse", to: Crew = "ramp"
   for id in 1..=101 {
-    office.write(from, "OPEN", "AKE1 {to}")
-    for crew in [from, to] { office.write(crew, "SCAN", "{id} AKE1 S-7") }
-    office.write(to, "CONFIRM", "{id}")
+    desk.write(from, "OPEN", "AKE1 {to}")
+    for crew in [from, to] { desk.write(crew, "SCAN", "{id} AKE1 S-7") }
+    desk.write(to, "CONFIRM", "{id}")
     swap(edit from, edit to)
   }
 
   newest = List.filled_by(100, n => 101 - n)
-  expect traced(edit office, "ramp", each("S-7", "S-7 102", "S-7 9223372036854775807")) == newest
-  expect traced(edit office, "ramp", "S-7 2") == [1]
-  for before in 0..=1 { expect traced(edit office, "ramp", "S-7 {before}") == [] }
+  expect traced(edit desk, "ramp", each("S-7", "S-7 102", "S-7 9223372036854775807")) == newest
+  expect traced(edit desk, "ramp", "S-7 2") == [1]
+  for before in 0..=1 { expect traced(edit desk, "ramp", "S-7 {before}") == [] }
 }
 
 test "a TRACE finds an open handover only for a crew that has scanned that seal for it" {
   scanners: List<Crew> = each(["warehouse"], ["ramp"], ["ramp", "warehouse"])
-  var office = with_open_handover()
-  for crew in scanners { office.write(crew, "SCAN", "1 AKE1 S1") }
+  var desk = Desk.with_open_handover(scanned_by: scanners)
 
   asker: Crew = each("warehouse", "ramp", "airline")
   expected: List<Int> = if scanners.has(asker) { [1] } else { [] }
-  expect traced(edit office, asker, "S1") == expected
-  expect traced(edit office, asker, "S1 2") == expected
-  expect traced(edit office, asker, "S1 1") == []
-  expect traced(edit office, asker, "S2") == []
+  expect traced(edit desk, asker, "S1") == expected
+  expect traced(edit desk, asker, "S1 2") == expected
+  expect traced(edit desk, asker, "S1 1") == []
+  expect traced(edit desk, asker, "S2") == []
 
-  office.now += 15m
-  office.run_expiry_job()
-  expect traced(edit office, asker, "S1") == [1]
+  desk.now += 15m
+  desk.run_expiry_job()
+  expect traced(edit desk, asker, "S1") == [1]
 }
 
 test "open and ended handovers share a page, and a hidden one takes no place in it" {
-  var office = Desk {}
+  var desk = Desk {}
   for id in 1..=202 {
-    office.write("warehouse", "REGISTER", "AKE{id}")
-    office.write("warehouse", "OPEN", "AKE{id} ramp")
-    office.write("warehouse", "SCAN", "{id} AKE{id} S1")
-    if id % 2 == 1 { office.write("ramp", "CANCEL", "{id}") }
+    desk.write("warehouse", "REGISTER", "AKE{id}")
+    desk.write("warehouse", "OPEN", "AKE{id} ramp")
+    desk.write("warehouse", "SCAN", "{id} AKE{id} S1")
+    if id % 2 == 1 { desk.write("ramp", "CANCEL", "{id}") }
   }
 
-  expect traced(edit office, "warehouse", "S1") == List.filled_by(100, n => 202 - n)
-  expect traced(edit office, "warehouse", "S1 103") == List.filled_by(100, n => 102 - n)
-  expect traced(edit office, "warehouse", "S1 3") == [2, 1]
-  expect traced(edit office, "ramp", "S1") == List.filled_by(100, n => 201 - 2 * n)
-  expect traced(edit office, "ramp", "S1 3") == [1]
+  expect traced(edit desk, "warehouse", "S1") == List.filled_by(100, n => 202 - n)
+  expect traced(edit desk, "warehouse", "S1 103") == List.filled_by(100, n => 102 - n)
+  expect traced(edit desk, "warehouse", "S1 3") == [2, 1]
+  expect traced(edit desk, "ramp", "S1") == List.filled_by(100, n => 201 - 2 * n)
+  expect traced(edit desk, "ramp", "S1 3") == [1]
 }
 
 test "asking about something unknown is refused" {
-  var office = with_open_handover()
-  expect office.send("ramp", "STATUS {each(0, 2)}") == "ERR unknown_handover"
-  expect office.send("ramp", "HISTORY AKE2") == "ERR unknown_container"
-  expect office.send("ramp", "SEALS AKE2") == "ERR unknown_container"
+  var desk = Desk.with_open_handover()
+  expect desk.send("ramp", "STATUS {each(0, 2)}") == "ERR unknown_handover"
+  expect desk.send("ramp", "HISTORY AKE2") == "ERR unknown_container"
+  expect desk.send("ramp", "SEALS AKE2") == "ERR unknown_container"
 }

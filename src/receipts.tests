@@ -5,48 +5,48 @@ import ./model { Model, containers, crews, pick }
 
 // Returns the model as the conversation left it.
 fn check_conversation(seed: Int, length: Int) -> Model {
-  var rng = random.new(seed), office = Desk {}, expected = Model {}, is_job_late = false
+  var rng = random.new(seed), desk = Desk {}, expected = Model {}, is_job_late = false
   for id in 0..length {
     crew: Crew = pick(edit rng, crews)
     request = expected.random_write(edit rng, "{id}")
-    expect office.send(crew, request) == expected.write(crew, request)
+    expect desk.send(crew, request) == expected.write(crew, request)
 
     earlier = expected.writes[rng.below(expected.writes.size)]
-    expect office.send(earlier.crew, earlier.request) == earlier.reply
+    expect desk.send(earlier.crew, earlier.request) == earlier.reply
 
     // Any crew may use that ID again, for any request.
     if rng.below(4) == 0 {
       used_id = earlier.request.words().get(1) else panic("a write has an ID")
       other = expected.random_write(edit rng, used_id)
-      expect office.send(crew, other) == expected.write(crew, other)
+      expect desk.send(crew, other) == expected.write(crew, other)
     }
 
     for container in containers {
       holder = expected.holder(container) else "unknown_container"
-      expect office.send(crew, "HOLDER {container}").words().get(1) == holder
+      expect desk.send(crew, "HOLDER {container}").words().get(1) == holder
     }
 
     // Until the job catches up, a query may still show an overdue handover as open.
     if not is_job_late {
       for query in expected.random_queries(edit rng) {
-        expect office.send(crew, query) == expected.query(crew, query)
+        expect desk.send(crew, query) == expected.query(crew, query)
       }
     }
 
     if rng.below(10) == 0 {
       time = 1m * rng.below(6)
-      office.now += time
+      desk.now += time
       expected.pass_time(time)
       is_job_late = rng.below(2) == 0
-      if not is_job_late { office.run_expiry_job() }
+      if not is_job_late { desk.run_expiry_job() }
     }
 
     // The clock is set back. The job goes first, since the model has expired all that's due.
     if rng.below(30) == 0 {
-      office.run_expiry_job()
+      desk.run_expiry_job()
       is_job_late = false
       time = [1ms, 1m, 5m, 24h][rng.below(4)]
-      office.now -= time
+      desk.now -= time
       expected.pass_time(-time)
     }
   }
@@ -87,18 +87,15 @@ test "an ID is refused for a request that differs from its first in any word" {
     "RESEAL id AKE2 S1 packed",
   ]
   for first in requests {
-    var office = Desk {}
-    office.write("warehouse", "REGISTER", "AKE1")
-    office.write("warehouse", "OPEN", "AKE1 ramp")
-    office.write("warehouse", "SCAN", "1 AKE1 S1")
-    reply = office.send("ramp", first)
-    history = office.send("ramp", "HISTORY AKE1")
+    var desk = Desk.with_open_handover(scanned_by: ["warehouse"])
+    reply = desk.send("ramp", first)
+    history = desk.send("ramp", "HISTORY AKE1")
 
     for second in requests {
-      if second != first { expect office.send("ramp", second) == "ERR id_reused" }
+      if second != first { expect desk.send("ramp", second) == "ERR id_reused" }
     }
 
-    expect office.send("ramp", first) == reply
-    expect office.send("ramp", "HISTORY AKE1") == history
+    expect desk.send("ramp", first) == reply
+    expect desk.send("ramp", "HISTORY AKE1") == history
   }
 }
