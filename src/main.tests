@@ -8,7 +8,7 @@ import server/scenarios {
   start, wait, write_bytes,
 }
 import ./model { Model, pick }
-import ./scanners { ask, send, send_backlog, token }
+import ./scanners { ask, expect_replies, send, send_backlog, token, without_times }
 
 with scenarios
 
@@ -577,13 +577,6 @@ test "a crew gets exactly its quota of saved writes, however they race, repeat o
 
 // ## Seals
 
-// Each row is a crew, its request and the whole reply, in which T stands for a time.
-fn expect_replies(conversation: [(Str, Str, Str)]) {
-  for (crew, request, reply) in conversation {
-    expect without_times(ask(crew, request)).map(words => words.join(" ")).join("\n") == reply
-  }
-}
-
 // It leaves the warehouse with AKE12345BA, after handovers 1 to 4, and with PMC777.
 fn follow_a_seal() {
   first = "1 S-0042 warehouse transfer T 1"
@@ -816,8 +809,8 @@ test "a TRACE that races the end of a handover lists it once" {
     )
     expect confirmed == "OK transferred"
     about = "OK 1\n1 AKE1 warehouse ramp"
-    expect without_times(found) == without_times("{about} transferred T T AKE1/S1 AKE1/S1")
-      or without_times(found) == without_times("{about} awaiting_confirmation T - scanned scanned")
+    expect without_times(found) == "{about} transferred T T AKE1/S1 AKE1/S1"
+      or without_times(found) == "{about} awaiting_confirmation T - scanned scanned"
   })
 }
 
@@ -976,11 +969,6 @@ test "the records stay in order through failed saves, the quota and a fast clock
 // ## Against the model
 
 // The model doesn't know how long a scene's steps take. receipts.tests compares the times too.
-fn without_times(reply: Str) -> List<List<Text>> {
-  reply.lines()
-    .map(line => line.split(' ').map(word => if word.has(':') { "T" } else { copy word }))
-}
-
 test "any conversation goes as the model says, through restarts and expiry" (seed: u32) {
   set_time_limit(120s)
   with_server(() => {

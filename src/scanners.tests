@@ -1,4 +1,5 @@
 // Helpers that play scanners against the real main, on a simulated network, disk and clock.
+import time
 import server/scenarios { close, write_bytes, write_bytes_until }
 
 pub fn token(crew: Str) -> Text { "a-long-token-of-{crew}" }
@@ -36,3 +37,22 @@ pub fn send_backlog(crew: Str, lines: [Text]) -> List<Text> {
   if heard.is_closed() { replies.push("closed") }
   replies
 }
+
+// Each row is a crew, its request and the whole reply, in which T stands for a time.
+pub fn expect_replies(conversation: [(Str, Str, Str)]) {
+  for (crew, request, reply) in conversation { expect without_times(ask(crew, request)) == reply }
+}
+
+// Replaces each word that's a whole RFC 3339 time with T, even if it was scanned as a seal.
+pub fn without_times(reply: Str) -> Text {
+  reply.split('\n')
+    .map(
+      line => line.split(' ')
+        .map(word => if time.parse(word) is none { word } else { "T" })
+        .join(" ")
+    )
+    .join("\n")
+}
+
+expect without_times("OK 1\n1 S:1 ramp packed 2027-03-01T09:00:00.000Z -")
+  == "OK 1\n1 S:1 ramp packed T -"

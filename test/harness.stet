@@ -2,6 +2,7 @@
 import exec
 import net
 import streams
+import time
 
 pub type Scanner { socket: net.Conn, lines: streams.LineReader }
 
@@ -27,10 +28,11 @@ pub fn Scanner.expect_reply(edit self, request: Str, expected: Str) {
   if reply != expected { panic("{request} got {reply}, and not {expected}") }
 }
 
-// Reads a line of a page. In `expected`, T stands for a time.
-pub fn Scanner.expect_entry(edit self, expected: Str) {
+// Reads a line of a page, which is a handover's record or an entry in a log of seals. In
+// `expected`, T stands for a word that's a whole RFC 3339 time.
+pub fn Scanner.expect_page_line(edit self, expected: Str) {
   line = @next_line()
-  words = line.split(' ').map(word => if word.has(':') { "T" } else { copy word })
+  words = line.split(' ').map(word => if time.parse(word) is none { word } else { "T" })
   if words.join(" ") != expected { panic("the page has {line}, and not {expected}") }
 }
 

@@ -55,11 +55,13 @@ fn reseal(edit holder: Scanner, container: Str, first_seal: Str, handovers: [Tex
   holder.expect_reply("SEALS {container}", "OK 100")
   crew = crews[handovers_each % 2]
   for n in reverse 2..=entries_each {
-    holder.expect_entry("{n} {n.zero_pad(64)} {crew} unexplained T {handovers[handovers_each - 1]}")
+    holder.expect_page_line(
+      "{n} {n.zero_pad(64)} {crew} unexplained T {handovers[handovers_each - 1]}"
+    )
   }
 
   holder.expect_reply("SEALS {container} 2", "OK 1")
-  holder.expect_entry("1 {first_seal} {crews[0]} transfer T {handovers[0]}")
+  holder.expect_page_line("1 {first_seal} {crews[0]} transfer T {handovers[0]}")
 }
 
 // Every page is full, and together they have each handover once, newest first.

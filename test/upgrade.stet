@@ -39,14 +39,14 @@ fn main() {
     warehouse.expect_reply("SCAN w4 2 AKE12345BA S-0099", "OK awaiting_confirmation")
     warehouse.expect_reply("CONFIRM w5 2", "OK transferred")
     ramp.expect_reply("SEALS AKE12345BA", "OK 1")
-    ramp.expect_entry("1 S-0099 ramp transfer T 2")
+    ramp.expect_page_line("1 S-0099 ramp transfer T 2")
   })
 
   // The old handover's seal isn't on record, but an entry still names that handover.
   on_old_records(port, before_seals, (warehouse, ramp) => {
     ramp.expect_reply("RESEAL r3 AKE12345BA S-0042 inspected", "OK 1")
     warehouse.expect_reply("SEALS AKE12345BA", "OK 1")
-    warehouse.expect_entry("1 S-0042 ramp inspected T 1")
+    warehouse.expect_page_line("1 S-0042 ramp inspected T 1")
   })
 
   // A record that ends before it opens stays as it is, and its container can be handed over again.
@@ -64,7 +64,7 @@ fn main() {
     on_old_records(port, old_files, (_, ramp) => {
       scans = "AKE12345BA/S-0042 AKE12345BA/S-0042"
       ramp.expect_reply("TRACE S-0042", "OK 1")
-      ramp.expect_entry("1 AKE12345BA warehouse ramp transferred T T {scans}")
+      ramp.expect_page_line("1 AKE12345BA warehouse ramp transferred T T {scans}")
     })
   }
 }
