@@ -8,25 +8,12 @@ import server/scenarios {
   start, wait, write_bytes,
 }
 import ./model { Model, pick }
-import ./scanners { ask, expect_replies, send, send_backlog, token, without_times }
+import ./scenes/scanners {
+  ask, expect_replies, open_and_scan, open_handover, send, send_backlog, token, without_times,
+}
+import ./scenes/server { restart_with, try_to_start, with_server, without_server }
 
 with scenarios
-
-fn with_server(scenario: fn()) {
-  scenarios.run(main, settings: ["--listen", "127.0.0.1:8090", scanners.tokens_setting()], scenario)
-}
-
-// The warehouse holds AKE1, and has opened handover 1 to the ramp crew.
-fn open_handover() {
-  expect ask("warehouse", "REGISTER register AKE1") == "OK"
-  expect ask("warehouse", "OPEN open AKE1 ramp") == "OK 1"
-}
-
-fn open_and_scan() {
-  open_handover()
-  expect ask("warehouse", "SCAN scan 1 AKE1 S1") == "OK awaiting_scans"
-  expect ask("ramp", "SCAN scan 1 AKE1 S1") == "OK awaiting_confirmation"
-}
 
 // ## Sessions
 
@@ -137,8 +124,8 @@ test "a shutdown doesn't wait for an idle scanner" {
 }
 
 test "the server won't start with a crew's name that the protocol can't carry" {
-  scenarios.run(main, autostart: false, settings: ["TOKENS=Ramp 2:{token("ramp")}"], () => {
-    expect scenarios.run_command("--listen 127.0.0.1:8090").exit_code == 2
+  without_server("TOKENS=Ramp 2:{token("ramp")}", () => {
+    expect try_to_start().wait_for_exit(5s) == 2
   })
 }
 
@@ -149,8 +136,8 @@ test "the server won't start with a token that can't sign in, and says why witho
     ("é".repeat(510), "1019 bytes"),
   )
   setting = "TOKENS=ramp:example-token-ramp,warehouse:{bad}"
-  scenarios.run(main, autostart: false, settings: [setting], () => {
-    server = scenarios.start_command("--listen 127.0.0.1:8090")
+  without_server(setting, () => {
+    server = try_to_start()
     expect server.wait_for_exit(5s) == 2
     message = server.stdout() + server.stderr()
     expect message.contains("TOKENS") and message.contains(reason)
@@ -193,8 +180,8 @@ test "the server starts just if AUTH can carry every token, and then each signs 
     given.map(((crew, it)) => "{crew}:{it}").join(",")
   }
 
-  scenarios.run(main, autostart: false, settings: ["TOKENS={setting}"], () => {
-    exit_code = scenarios.start_command("--listen 127.0.0.1:8090").wait_for_exit(5s)
+  without_server("TOKENS={setting}", () => {
+    exit_code = try_to_start().wait_for_exit(5s)
     if given.all(((_, it)) => fits_auth_line(it)) {
       expect exit_code is none
       for (crew, it) in given {
@@ -322,7 +309,7 @@ test "a handover keeps its deadline through a restart with another setting" {
     open_and_scan()
     power_loss()
     move_clock(1h)
-    start(["--listen", "127.0.0.1:8090", "--expire-after", "2h"])
+    restart_with(["--expire-after", "2h"])
     wait(5s)
     expect ask("ramp", "STATUS 1").starts_with("OK 1 AKE1 warehouse ramp expired ")
 
@@ -349,7 +336,7 @@ test "a handover that was opened by a fast clock expires once the clock is put r
 
 test "a handover that's opened just after the clock is set back gets all its time, and no more" {
   with_server(() => {
-    start(["--listen", "127.0.0.1:8090", "--expire-after", "10s"])
+    restart_with(["--expire-after", "10s"])
     expect ask("warehouse", "REGISTER register AKE1") == "OK"
     move_clock(-50s)
     expect ask("warehouse", "OPEN open AKE1 ramp") == "OK 1"
@@ -369,8 +356,8 @@ test "a handover that's opened just after the clock is set back gets all its tim
 }
 
 test "the server won't start if handovers would expire at once" {
-  scenarios.run(main, autostart: false, settings: [scanners.tokens_setting()], () => {
-    expect scenarios.run_command("--listen 127.0.0.1:8090 --expire-after 0s").exit_code == 2
+  without_server(scanners.tokens_setting(), () => {
+    expect try_to_start("--expire-after 0s").wait_for_exit(5s) == 2
   })
 }
 
@@ -473,7 +460,7 @@ test "while the disk is full, repeats and reads are answered, and a new write ca
 
 test "a crew that's over its quota can still repeat and read, and doesn't hold up other crews" {
   with_server(() => {
-    start(["--listen", "127.0.0.1:8090", "--writes-per-hour", "2"])
+    restart_with(["--writes-per-hour", "2"])
     for id in 1..=2 { expect ask("ramp", "REGISTER {id} AKE{id}") == "OK" }
     expect ask("ramp", "REGISTER 3 AKE3") == "ERR over_quota"
     expect ask("ramp", "REGISTER 1 AKE1") == "OK"
@@ -487,21 +474,21 @@ test "a crew that's over its quota can still repeat and read, and doesn't hold u
 
 test "a refused write counts toward the quota, and a restart resets the count" {
   with_server(() => {
-    start(["--listen", "127.0.0.1:8090", "--writes-per-hour", "2"])
+    restart_with(["--writes-per-hour", "2"])
     for id in 1..=2 {
       expect ask("ramp", "CANCEL {id} 1") == "ERR unknown_handover"
     }
 
     expect ask("ramp-spare", "REGISTER 3 AKE1") == "ERR over_quota"
 
-    start(["--listen", "127.0.0.1:8090", "--writes-per-hour", "2"])
+    restart_with(["--writes-per-hour", "2"])
     expect ask("ramp", "REGISTER 3 AKE1") == "OK"
   })
 }
 
 test "a repeat that races its original gets the same reply, even if that uses up the quota" {
   with_server(() => {
-    start(["--listen", "127.0.0.1:8090", "--writes-per-hour", "1"])
+    restart_with(["--writes-per-hour", "1"])
     replies = simulate(only: [], () => {
       tasks.map(["old", "new"], connection => ask("ramp", "REGISTER 1 AKE1", connection))
     })
@@ -512,7 +499,7 @@ test "a repeat that races its original gets the same reply, even if that uses up
 
 test "a scanner that keeps trying while the disk is full doesn't use up its crew's quota" {
   with_server(() => {
-    start(["--listen", "127.0.0.1:8090", "--writes-per-hour", "2"])
+    restart_with(["--writes-per-hour", "2"])
     set_disk_fault(:full)
     for _ in 0..2 { expect ask("ramp", "REGISTER 1 AKE1") == "ERR try_again" }
 
@@ -544,7 +531,7 @@ test "a crew gets exactly its quota of saved writes, however they race, repeat o
   with_server(() => {
     var rng = random.new(seed)
     quota = 1 + rng.below(5)
-    start(["--listen", "127.0.0.1:8090", "--writes-per-hour", "{quota}"])
+    restart_with(["--writes-per-hour", "{quota}"])
     for _ in 0..3 {
       numbers = List.filled_by(1 + rng.below(4), _ => rng.below(5))
       fault = [DiskFault.ok, :slow(500ms), :full][rng.below(3)]
@@ -690,7 +677,7 @@ test "when a RESEAL races an OPEN, the handover is held to the seal that's then 
 
 test "a RESEAL counts toward the quota, and its repeat doesn't" {
   with_server(() => {
-    start(["--listen", "127.0.0.1:8090", "--writes-per-hour", "3"])
+    restart_with(["--writes-per-hour", "3"])
     expect_replies([
       ("ramp", "REGISTER 1 AKE1", "OK"),
       ("ramp", "RESEAL 2 AKE1 S1 packed", "OK 1"),
@@ -784,7 +771,7 @@ test "a scan that arrives after a CANCEL is refused, and isn't recorded" {
 
 test "a TRACE doesn't count toward the quota, and needs neither that nor room on the disk" {
   with_server(() => {
-    start(["--listen", "127.0.0.1:8090", "--writes-per-hour", "4"])
+    restart_with(["--writes-per-hour", "4"])
     open_handover()
     for _ in 0..4 { expect ask("warehouse", "TRACE S1") == "OK 0" }
     expect ask("warehouse", "SCAN scan 1 AKE1 S1") == "OK awaiting_scans"
@@ -866,7 +853,7 @@ test "any backlog stops just where the quota runs out, and goes on as the model 
 
     // Each restart brings the quota back.
     quota = 1 + rng.below(5)
-    start(["--listen", "127.0.0.1:8090", "--writes-per-hour", "{quota}"])
+    restart_with(["--writes-per-hour", "{quota}"])
     var from = 0
     for used in quota..new_writes.size by quota {
       stop = new_writes[used]
@@ -905,13 +892,13 @@ fn resend_after_failed_saves() {
 
 // It leaves the ramp crew with AKE901 to AKE903.
 fn resend_after_the_quota() {
-  start(["--listen", "127.0.0.1:8090", "--writes-per-hour", "1"])
+  restart_with(["--writes-per-hour", "1"])
   expect send("second", "AUTH {token("ramp")}") == "OK ramp"
   expect send_backlog("ramp", ["REGISTER r15 AKE901", "REGISTER r16 AKE902", "HOLDER AKE901"])
     == ["OK", "ERR over_quota", "closed"]
   expect send("second", "REGISTER r15 AKE901") == "OK"
   expect send("second", "HOLDER AKE902") == "ERR unknown_container"
-  start(["--listen", "127.0.0.1:8090"])
+  restart_with([])
   expect ask("ramp", "REGISTER r16 AKE902") == "OK"
 
   // Other refusals don't stop a backlog.

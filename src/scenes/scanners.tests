@@ -43,15 +43,27 @@ pub fn expect_replies(conversation: [(Str, Str, Str)]) {
   for (crew, request, reply) in conversation { expect without_times(ask(crew, request)) == reply }
 }
 
+// The warehouse holds AKE1, and has opened handover 1 to the ramp crew.
+pub fn open_handover() {
+  expect ask("warehouse", "REGISTER register AKE1") == "OK"
+  expect ask("warehouse", "OPEN open AKE1 ramp") == "OK 1"
+}
+
+// As `open_handover`, and then both sides have scanned the seal S1.
+pub fn open_and_scan() {
+  open_handover()
+  expect ask("warehouse", "SCAN scan 1 AKE1 S1") == "OK awaiting_scans"
+  expect ask("ramp", "SCAN scan 1 AKE1 S1") == "OK awaiting_confirmation"
+}
+
 // Replaces each word that's a whole RFC 3339 time with T, even if it was scanned as a seal.
 pub fn without_times(reply: Str) -> Text {
-  reply.split('\n')
-    .map(
-      line => line.split(' ')
-        .map(word => if time.parse(word) is none { word } else { "T" })
-        .join(" ")
-    )
-    .join("\n")
+  lines = reply.split('\n').map(line => line.split(' ').map(hide_time).join(" "))
+  lines.join("\n")
+}
+
+fn hide_time(word: Str) -> Text {
+  if time.parse(word) is none { word } else { "T" }
 }
 
 expect without_times("OK 1\n1 S:1 ramp packed 2027-03-01T09:00:00.000Z -")
