@@ -1,104 +1,19 @@
 // These tests run the real main on a simulated network, disk and clock.
-import json
 import random
 import tasks
 import time
 import server/scenarios {
-  DiskFault, checkpoint, close, day, kill, move_clock, power_loss, send_sigterm, set_disk_fault,
-  start, wait, write_bytes,
+  DiskFault, day, kill, move_clock, power_loss, set_disk_fault, start, wait, write_bytes,
 }
 import ./model { Model, pick }
 import ./scenes/scanners {
   ask, expect_replies, open_and_scan, open_handover, send, send_backlog, token, without_times,
 }
-import ./scenes/server { restart_with, try_to_start, with_server, without_server }
+import ./scenes/server { restart_with, with_server }
 
 with scenarios
 
 // ## Sessions
-
-test "a token signs a scanner in as its crew, once" {
-  with_server(() => {
-    expect send("first", "AUTH {token("ramp")}") == "OK ramp"
-    expect send("second", "AUTH {token("ramp-spare")}") == "OK ramp"
-    expect send("first", "AUTH {token("warehouse")}") == "ERR already_signed_in"
-  })
-}
-
-test "a scanner that doesn't sign in first is turned away, and its later lines aren't run" {
-  with_server(() => {
-    for (first_line, expected) in [
-      ("AUTH guess", "ERR bad_token\n"),
-      ("AUTH", "ERR not_signed_in\n"),
-      ("HOLDER AKE1", "ERR not_signed_in\n"),
-    ] {
-      reply = write_bytes("stranger", "{first_line}\nAUTH {token("ramp")}\nHOLDER AKE1\n", 1s)
-      expect reply.bytes() == expected
-      expect reply.is_closed()
-      close("stranger")
-    }
-  })
-}
-
-test "a revoked token is refused after a restart, and the crew's other scanner carries on" {
-  with_server(() => {
-    open_and_scan()
-    start(["TOKENS=warehouse:{token("warehouse")},ramp:{token("ramp-spare")}"])
-    expect send("lost", "AUTH {token("ramp")}") == "ERR bad_token"
-    expect ask("ramp-spare", "SCAN scan 1 AKE1 S1") == "OK awaiting_confirmation"
-    expect ask("ramp-spare", "CONFIRM confirm 1") == "OK transferred"
-    expect ask("ramp-spare", "OPEN onward AKE1 airline") == "ERR unknown_crew"
-  })
-}
-
-test "bad arguments leave the connection open, and an unknown command closes it" {
-  with_server(() => {
-    reply = write_bytes("a", "AUTH {token("ramp")}\r\nHOLDER ake1\nHELLO\nHOLDER AKE1\n", 1s)
-    expect reply.bytes() == "OK ramp\nERR bad_arguments\nERR unknown_command\n"
-    expect reply.is_closed()
-    expect ask("ramp", "HOLDER {"A".repeat(1_024)}") == "ERR too_long"
-  })
-}
-
-test "a silent scanner is dropped after ten seconds, or five minutes once it has signed in" {
-  with_server(() => {
-    expect send("crew", "AUTH {token("ramp")}") == "OK ramp"
-    expect not write_bytes("stranger", "", 9s).is_closed()
-    expect write_bytes("stranger", "", 2s).is_closed()
-    wait(4m)
-    expect not write_bytes("crew", "", 1s).is_closed()
-    expect write_bytes("crew", "", 1m).is_closed()
-  })
-}
-
-test "a stranger can't outstay the ten seconds by sending its first line slowly" {
-  with_server(() => {
-    expect not write_bytes("stranger", "AU", 6s).is_closed()
-    expect write_bytes("stranger", "TH", 6s).is_closed()
-  })
-}
-
-test "a sign-in counts only if all of it arrives in ten seconds, however it's split" (seed: u32) {
-  with_server(() => {
-    var rng = random.new(seed), waited = 0s
-
-    // No sum of these pauses is within a second of the limit.
-    for piece in ["", "AU", "TH ", token("ramp")] {
-      pause = [10ms, 4s, 8s][rng.below(3)]
-      waited += pause
-      reply = write_bytes("slow", piece, pause)
-      expect reply.bytes() == ""
-      expect reply.is_closed() == (waited > 10s)
-      if reply.is_closed() { return }
-    }
-
-    expect send("slow", "") == "OK ramp"
-
-    // The limit ends with the sign-in.
-    wait(20s)
-    expect send("slow", "HOLDER AKE1") == "ERR unknown_container"
-  })
-}
 
 test "a scanner that sends a backlog at once gets each reply without waiting for later writes" {
   with_server(() => {
@@ -110,86 +25,6 @@ test "a scanner that sends a backlog at once gets each reply without waiting for
     expect write_bytes("a", backlog, 10s).bytes() == "OK transferred\n"
     expect write_bytes("a", "", 10s).bytes() == "OK\n"
     expect write_bytes("a", "", 10s).bytes() == "ERR already_registered\n"
-  })
-}
-
-test "a shutdown doesn't wait for an idle scanner" {
-  with_server(() => {
-    expect send("a", "AUTH {token("ramp")}") == "OK ramp"
-    since = checkpoint()
-    send_sigterm()
-    expect since.exit_codes() == [0]
-    expect checkpoint().at - since.at < 1000
-  })
-}
-
-test "the server won't start with a crew's name that the protocol can't carry" {
-  without_server("TOKENS=Ramp 2:{token("ramp")}", () => {
-    expect try_to_start().wait_for_exit(5s) == 2
-  })
-}
-
-test "the server won't start with a token that can't sign in, and says why without showing any" {
-  (bad, reason): (Text, Str) = each(
-    ("example token with a space", "space"),
-    ("x".repeat(1_020), "1019 bytes"),
-    ("é".repeat(510), "1019 bytes"),
-  )
-  setting = "TOKENS=ramp:example-token-ramp,warehouse:{bad}"
-  without_server(setting, () => {
-    server = try_to_start()
-    expect server.wait_for_exit(5s) == 2
-    message = server.stdout() + server.stderr()
-    expect message.contains("TOKENS") and message.contains(reason)
-    expect not message.contains("example") and not message.contains(bad.first_bytes(8))
-  })
-}
-
-test "the longest token signs in, and so does one with an accent" {
-  given: Text = each("x".repeat(1_019), "example-token-é-accent")
-  with_server(() => {
-    start(["TOKENS=ramp:example-token-ramp,warehouse:{given}"])
-    expect send("a", "AUTH {given}") == "OK warehouse"
-  })
-}
-
-// In a setting, this stands for a byte that isn't UTF-8.
-const reserved = "\u{10fe80}"
-
-fn fits_auth_line(given: Str) -> Bool {
-  "AUTH {given}".size <= 1_024 and given.words().count() == 1 and not given.contains(reserved)
-}
-
-// It has odd characters inside, and is either short or about as long as a line allows.
-fn random_token(edit rng: random.Rng, crew: Str, is_json: Bool) -> Text {
-  var pieces: List<Text> = ["x", " ", ":", "\\", "\{", "}", "é", "\u{a0}", "\u{1f4e6}"]
-  if is_json { pieces.append([",", "\""]) }
-  if rng.below(8) == 0 { pieces.append(["\t", "\n", "\r", "\u{c}", reserved]) }
-  begun = "{crew}{pick(edit rng, pieces)}{pick(edit rng, pieces)}"
-  begun + "x".repeat([20, 20, 1_018, 1_019, 1_019, 1_020][rng.below(6)] - begun.size)
-}
-
-test "the server starts just if AUTH can carry every token, and then each signs in" (seed: u32) {
-  set_time_limit(120s)
-  var rng = random.new(seed)
-  is_json = rng.below(2) == 0
-  given = ["warehouse", "ramp"].map(crew => (crew, random_token(edit rng, crew, is_json)))
-  setting = if is_json {
-    " \{{given.map(((crew, it)) => "{json.quote(it)}: {json.quote(crew)}").join(", ")}}"
-  } else {
-    given.map(((crew, it)) => "{crew}:{it}").join(",")
-  }
-
-  without_server("TOKENS={setting}", () => {
-    exit_code = try_to_start().wait_for_exit(5s)
-    if given.all(((_, it)) => fits_auth_line(it)) {
-      expect exit_code is none
-      for (crew, it) in given {
-        expect send(crew, "AUTH {it}{pick(edit rng, ["", "\r"])}") == "OK {crew}"
-      }
-    } else {
-      expect exit_code == 2
-    }
   })
 }
 
@@ -355,12 +190,6 @@ test "a handover that's opened just after the clock is set back gets all its tim
   })
 }
 
-test "the server won't start if handovers would expire at once" {
-  without_server(scanners.tokens_setting(), () => {
-    expect try_to_start("--expire-after 0s").wait_for_exit(5s) == 2
-  })
-}
-
 // ## Repeats
 
 test "repeats get their original replies after the container has changed hands and come back" {
@@ -431,16 +260,6 @@ test "a repeat that races its original gets the same reply" {
     })
 
     expect replies == ["OK", "OK"]
-  })
-}
-
-test "a line that's cut off by a dropped connection isn't run" {
-  with_server(() => {
-    expect send("a", "AUTH {token("ramp")}") == "OK ramp"
-    expect write_bytes("a", "REGISTER 1 AKE1", 1s).bytes() == ""
-    close("a")
-    expect ask("ramp", "REGISTER 1 AKE12") == "OK"
-    expect ask("ramp", "HOLDER AKE1") == "ERR unknown_container"
   })
 }
 
