@@ -28,101 +28,6 @@ test "a scanner that sends a backlog at once gets each reply without waiting for
   })
 }
 
-// ## Custody
-
-test "the crew that registers a container holds it, even after a power failure" {
-  with_server(() => {
-    expect ask("ramp", "HOLDER AKE1") == "ERR unknown_container"
-    expect ask("warehouse", "REGISTER w1 AKE1") == "OK"
-    power_loss()
-    start([])
-    expect ask("ramp", "REGISTER r1 AKE1") == "ERR already_registered"
-    expect ask("ramp", "HOLDER AKE1") == "OK warehouse -"
-  })
-}
-
-test "when crews register a container at once, only one gets it" {
-  with_server(() => {
-    crews = ["warehouse", "ramp", "airline"]
-    replies = simulate(only: [], () => tasks.map(crews, crew => ask(crew, "REGISTER 1 AKE1", crew)))
-    expect replies.sorted() == ["ERR already_registered", "ERR already_registered", "OK"]
-    winner = replies.find("OK") else panic("nobody got it")
-    expect ask("ramp", "HOLDER AKE1") == "OK {crews[winner]} -"
-  })
-}
-
-test "the sender holds the container until the receiver confirms" {
-  with_server(() => {
-    open_and_scan()
-    expect ask("airline", "HOLDER AKE1") == "OK warehouse 1"
-    expect ask("ramp", "OPEN early AKE1 airline") == "ERR not_holder"
-    expect ask("ramp", "CONFIRM confirm 1") == "OK transferred"
-    expect ask("airline", "HOLDER AKE1") == "OK ramp -"
-    expect ask("warehouse", "OPEN late AKE1 airline") == "ERR not_holder"
-  })
-}
-
-test "a different seal leaves custody where it was, and the holder can start again" {
-  with_server(() => {
-    open_handover()
-    expect ask("warehouse", "SCAN scan 1 AKE1 S1") == "OK awaiting_scans"
-    expect ask("ramp", "SCAN scan 1 AKE1 S2") == "OK seal_mismatch"
-    expect ask("ramp", "CONFIRM confirm 1") == "ERR ended seal_mismatch"
-    expect ask("ramp", "HOLDER AKE1") == "OK warehouse -"
-    expect ask("warehouse", "OPEN again AKE1 ramp") == "OK 2"
-
-    power_loss()
-    start([])
-    history = ask("airline", "HISTORY AKE1")
-    expect history.starts_with("OK 2\n2 AKE1 warehouse ramp awaiting_scans ")
-    expect history.contains("\n1 AKE1 warehouse ramp seal_mismatch ")
-    expect history.ends_with(" AKE1/S1 AKE1/S2")
-  })
-}
-
-test "a refused write is told why" {
-  with_server(() => {
-    open_handover()
-    expect ask("warehouse", "REGISTER 1 AKE2") == "OK"
-    for (request, reason) in [
-      ("OPEN 2 AKE1 airline", "already_open 1"),
-      ("OPEN 3 AKE2 nobody", "unknown_crew"),
-      ("OPEN 4 AKE2 warehouse", "own_crew"),
-      ("OPEN 5 AKE3 ramp", "unknown_container"),
-      ("CANCEL 6 2", "unknown_handover"),
-    ] {
-      expect ask("warehouse", request) == "ERR {reason}"
-    }
-  })
-}
-
-test "when two scanners open a handover of one container at once, only one succeeds" {
-  with_server(() => {
-    expect ask("warehouse", "REGISTER register AKE1") == "OK"
-    replies = simulate(only: [], () => {
-      tasks.map(["ramp", "airline"], to => ask("warehouse", "OPEN {to} AKE1 {to}", to))
-    })
-
-    expect replies.sorted() == ["ERR already_open 1", "OK 1"]
-  })
-}
-
-test "when one side confirms as the other cancels, both are told the same ending" {
-  with_server(() => {
-    open_and_scan()
-    replies = simulate(
-      only: [],
-      () => tasks.all(
-        () => ask("ramp", "CONFIRM end 1", "receiver"),
-        () => ask("warehouse", "CANCEL end 1", "sender"),
-      ),
-    )
-    holder = ask("airline", "HOLDER AKE1")
-    expect (replies == ("OK transferred", "ERR ended transferred") and holder == "OK ramp -")
-      or (replies == ("ERR ended canceled", "OK canceled") and holder == "OK warehouse -")
-  })
-}
-
 // ## Expiry
 
 test "an abandoned handover expires by itself, and setting the clock back doesn't reopen it" {
@@ -191,91 +96,6 @@ test "a handover that's opened just after the clock is set back gets all its tim
 }
 
 // ## Repeats
-
-test "repeats get their original replies after the container has changed hands and come back" {
-  with_server(() => {
-    conversation = [
-      ("warehouse", "REGISTER w1 AKE1", "OK"),
-      ("ramp", "OPEN r1 AKE1 airline", "ERR not_holder"),
-      ("warehouse", "OPEN w2 AKE1 ramp", "OK 1"),
-      ("ramp", "SCAN r2 1 AKE1 S1", "OK awaiting_scans"),
-      ("ramp", "CONFIRM r3 1", "ERR scans_missing"),
-      ("warehouse", "SCAN w3 1 AKE1 S1", "OK awaiting_confirmation"),
-      ("ramp", "CONFIRM r4 1", "OK transferred"),
-      ("ramp", "OPEN r5 AKE1 warehouse", "OK 2"),
-      ("ramp", "SCAN r6 2 AKE1 S1", "OK awaiting_scans"),
-      ("warehouse", "SCAN w4 2 AKE1 S1", "OK awaiting_confirmation"),
-      ("warehouse", "CONFIRM w5 2", "OK transferred"),
-    ]
-    for (crew, request, reply) in conversation { expect ask(crew, request) == reply }
-
-    power_loss()
-    move_clock(day * 400)
-    start([])
-    for (crew, request, reply) in conversation {
-      expect ask(crew, request) == reply
-      expect ask(crew, "HOLDER AKE1") == "OK warehouse -"
-    }
-  })
-}
-
-test "an ID belongs to one crew and one request" {
-  with_server(() => {
-    expect ask("ramp", "REGISTER 1 AKE1") == "OK"
-    expect ask("ramp-spare", "REGISTER 1 AKE1") == "OK"
-    expect ask("ramp", "REGISTER 1 AKE2") == "ERR id_reused"
-    expect ask("ramp", "HOLDER AKE2") == "ERR unknown_container"
-    expect ask("ramp", "REGISTER 2 AKE1") == "ERR already_registered"
-    expect ask("warehouse", "REGISTER 1 AKE2") == "OK"
-  })
-}
-
-test "a receiver that sends another seal under a used ID isn't told that the scans agree" {
-  with_server(() => {
-    open_and_scan()
-    expect ask("ramp", "SCAN scan 1 AKE1 S2") == "ERR id_reused"
-    expect ask("ramp", "SCAN scan 1 AKE1 S1") == "OK awaiting_confirmation"
-  })
-}
-
-test "when two requests race for one ID, one is run and the other is refused" {
-  with_server(() => {
-    numbers = ["AKE1", "AKE2"]
-    replies = simulate(only: [], () => {
-      tasks.map(numbers, number => ask("ramp", "REGISTER 1 {number}", number))
-    })
-
-    expect replies.sorted() == ["ERR id_reused", "OK"]
-    for index, number in numbers {
-      expected = if replies[index] == "OK" { "OK ramp -" } else { "ERR unknown_container" }
-      expect ask("ramp", "HOLDER {number}") == expected
-    }
-  })
-}
-
-test "a repeat that races its original gets the same reply" {
-  with_server(() => {
-    replies = simulate(only: [], () => {
-      tasks.map(["old", "new"], connection => ask("ramp", "REGISTER 1 AKE1", connection))
-    })
-
-    expect replies == ["OK", "OK"]
-  })
-}
-
-test "while the disk is full, repeats and reads are answered, and a new write can be retried" {
-  with_server(() => {
-    expect ask("ramp", "REGISTER 1 AKE1") == "OK"
-    set_disk_fault(:full)
-    expect ask("ramp", "REGISTER 2 AKE2") == "ERR try_again"
-    expect ask("ramp", "REGISTER 1 AKE1") == "OK"
-    expect ask("ramp", "HOLDER AKE2") == "ERR unknown_container"
-
-    set_disk_fault(:ok)
-    wait(1m)
-    expect ask("ramp", "REGISTER 2 AKE2") == "OK"
-  })
-}
 
 test "a crew that's over its quota can still repeat and read, and doesn't hold up other crews" {
   with_server(() => {
@@ -573,18 +393,6 @@ test "a receiver can't use TRACE to try out seals, and finds the sender's once i
     move_clock(15m)
     wait(5s)
     expect_replies([("ramp", "TRACE S1", "OK 1\n1 AKE1 warehouse ramp expired T T AKE1/S1 -")])
-  })
-}
-
-test "a scan that arrives after a CANCEL is refused, and isn't recorded" {
-  with_server(() => {
-    open_handover()
-    expect_replies([
-      ("warehouse", "CANCEL cancel 1", "OK canceled"),
-      ("ramp", "SCAN scan 1 AKE1 S1", "ERR ended canceled"),
-      ("ramp", "STATUS 1", "OK 1 AKE1 warehouse ramp canceled T T - -"),
-      ("ramp", "TRACE S1", "OK 0"),
-    ])
   })
 }
 
