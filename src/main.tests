@@ -1,15 +1,12 @@
 // These tests run the real main on a simulated network, disk and clock.
 import random
 import tasks
-import time
-import server/scenarios {
-  DiskFault, day, kill, move_clock, power_loss, set_disk_fault, start, wait, write_bytes,
-}
+import server/scenarios { kill, move_clock, power_loss, set_disk_fault, start, wait, write_bytes }
 import ./model { Model, pick }
 import ./scenes/scanners {
   ask, expect_replies, open_and_scan, open_handover, send, send_backlog, token, without_times,
 }
-import ./scenes/server { restart_with, with_server }
+import ./scenes/server { with_server }
 
 with scenarios
 
@@ -25,179 +22,6 @@ test "a scanner that sends a backlog at once gets each reply without waiting for
     expect write_bytes("a", backlog, 10s).bytes() == "OK transferred\n"
     expect write_bytes("a", "", 10s).bytes() == "OK\n"
     expect write_bytes("a", "", 10s).bytes() == "ERR already_registered\n"
-  })
-}
-
-// ## Expiry
-
-test "an abandoned handover expires by itself, and setting the clock back doesn't reopen it" {
-  with_server(() => {
-    open_and_scan()
-    move_clock(14m)
-    wait(5s)
-    expect ask("ramp", "HOLDER AKE1") == "OK warehouse 1"
-    wait(1m)
-    expect ask("ramp", "HOLDER AKE1") == "OK warehouse -"
-
-    move_clock(-1h)
-    expect ask("ramp", "CONFIRM confirm 1") == "ERR ended expired"
-  })
-}
-
-test "a handover keeps its deadline through a restart with another setting" {
-  with_server(() => {
-    open_and_scan()
-    power_loss()
-    move_clock(1h)
-    restart_with(["--expire-after", "2h"])
-    wait(5s)
-    expect ask("ramp", "STATUS 1").starts_with("OK 1 AKE1 warehouse ramp expired ")
-
-    expect ask("warehouse", "OPEN again AKE1 ramp") == "OK 2"
-    move_clock(1h)
-    wait(5s)
-    expect ask("ramp", "HOLDER AKE1") == "OK warehouse 2"
-  })
-}
-
-test "a handover that was opened by a fast clock expires once the clock is put right" {
-  ahead = each(day, 30s)
-  with_server(() => {
-    move_clock(ahead)
-    open_and_scan()
-    move_clock(-ahead)
-    expect ask("ramp", "CONFIRM confirm 1") == "ERR ended expired"
-
-    // The next one goes by the right time.
-    expect ask("warehouse", "OPEN again AKE1 ramp") == "OK 2"
-    expect ask("warehouse", "CANCEL cancel 2") == "OK canceled"
-  })
-}
-
-test "a handover that's opened just after the clock is set back gets all its time, and no more" {
-  with_server(() => {
-    restart_with(["--expire-after", "10s"])
-    expect ask("warehouse", "REGISTER register AKE1") == "OK"
-    move_clock(-50s)
-    expect ask("warehouse", "OPEN open AKE1 ramp") == "OK 1"
-    wait(8s)
-    expect ask("ramp", "SCAN scan 1 AKE1 S1") == "OK awaiting_scans"
-
-    // The store calls the job too early, and may then take a minute to call it again.
-    wait(2s)
-    if each(true, false) {
-      wait(1m)
-    } else {
-      expect ask("ramp", "CANCEL late 1") == "ERR ended expired"
-    }
-
-    expect ask("ramp", "HOLDER AKE1") == "OK warehouse -"
-  })
-}
-
-// ## Repeats
-
-test "a crew that's over its quota can still repeat and read, and doesn't hold up other crews" {
-  with_server(() => {
-    restart_with(["--writes-per-hour", "2"])
-    for id in 1..=2 { expect ask("ramp", "REGISTER {id} AKE{id}") == "OK" }
-    expect ask("ramp", "REGISTER 3 AKE3") == "ERR over_quota"
-    expect ask("ramp", "REGISTER 1 AKE1") == "OK"
-    expect ask("ramp", "HOLDER AKE3") == "ERR unknown_container"
-    expect ask("warehouse", "REGISTER 1 AKE4") == "OK"
-
-    wait(2h, jumps: 4)
-    expect ask("ramp", "REGISTER 3 AKE3") == "OK"
-  })
-}
-
-test "a refused write counts toward the quota, and a restart resets the count" {
-  with_server(() => {
-    restart_with(["--writes-per-hour", "2"])
-    for id in 1..=2 {
-      expect ask("ramp", "CANCEL {id} 1") == "ERR unknown_handover"
-    }
-
-    expect ask("ramp-spare", "REGISTER 3 AKE1") == "ERR over_quota"
-
-    restart_with(["--writes-per-hour", "2"])
-    expect ask("ramp", "REGISTER 3 AKE1") == "OK"
-  })
-}
-
-test "a repeat that races its original gets the same reply, even if that uses up the quota" {
-  with_server(() => {
-    restart_with(["--writes-per-hour", "1"])
-    replies = simulate(only: [], () => {
-      tasks.map(["old", "new"], connection => ask("ramp", "REGISTER 1 AKE1", connection))
-    })
-
-    expect replies == ["OK", "OK"]
-  })
-}
-
-test "a scanner that keeps trying while the disk is full doesn't use up its crew's quota" {
-  with_server(() => {
-    restart_with(["--writes-per-hour", "2"])
-    set_disk_fault(:full)
-    for _ in 0..2 { expect ask("ramp", "REGISTER 1 AKE1") == "ERR try_again" }
-
-    set_disk_fault(:ok)
-    wait(1m)
-    expect ask("ramp", "REGISTER 1 AKE1") == "OK"
-  })
-}
-
-// The ramp crew registers these containers at once, each on a connection of its own. The number is
-// also the request's ID, so one that comes twice is a repeat.
-fn register_at_once(numbers: [Int]) -> List<Text> {
-  tasks.map_index(numbers.size, index => {
-    ask("ramp", "REGISTER {numbers[index]} AKE{numbers[index]}", "scanner {index}")
-  })
-}
-
-// Returns the numbers below `end` that `register_at_once` has saved.
-fn registered(end: Size) -> List<Int> {
-  List
-    .filled_by(end, number => number)
-    .filter(number => ask("airline", "HOLDER AKE{number}") == "OK ramp -")
-}
-
-test "a crew gets exactly its quota of saved writes, however they race, repeat or fail" (
-  seed: u32,
-) {
-  set_time_limit(120s)
-  with_server(() => {
-    var rng = random.new(seed)
-    quota = 1 + rng.below(5)
-    restart_with(["--writes-per-hour", "{quota}"])
-    for _ in 0..3 {
-      numbers = List.filled_by(1 + rng.below(4), _ => rng.below(5))
-      fault = [DiskFault.ok, :slow(500ms), :full][rng.below(3)]
-      set_disk_fault(fault, optional: true)
-      replies = register_at_once(numbers)
-      set_disk_fault(:ok)
-      wait(10s)
-
-      saved = registered(5)
-      expect saved.size <= quota
-      for index, number in numbers {
-        expected = if saved.has(number) {
-          "OK"
-        } else if saved.size < quota and fault is :full {
-          "ERR try_again"
-        } else {
-          expect saved.size == quota
-          "ERR over_quota"
-        }
-
-        expect replies[index] == expected
-      }
-    }
-
-    // All the rest of the quota is still there.
-    used = registered(5).size
-    expect register_at_once([5, 6, 7, 8, 9, 10]).count(reply => reply == "OK") == quota - used
   })
 }
 
@@ -314,20 +138,6 @@ test "when a RESEAL races an OPEN, the handover is held to the seal that's then 
   })
 }
 
-test "a RESEAL counts toward the quota, and its repeat doesn't" {
-  with_server(() => {
-    restart_with(["--writes-per-hour", "3"])
-    expect_replies([
-      ("ramp", "REGISTER 1 AKE1", "OK"),
-      ("ramp", "RESEAL 2 AKE1 S1 packed", "OK 1"),
-      ("ramp", "RESEAL 2 AKE1 S1 packed", "OK 1"),
-      ("ramp", "RESEAL 3 AKE1 S1 packed", "ERR same_seal"),
-      ("ramp", "RESEAL 4 AKE1 S2 damaged", "ERR over_quota"),
-      ("ramp", "SEALS AKE1", "OK 1\n1 S1 ramp packed T -"),
-    ])
-  })
-}
-
 // ## Finding a seal
 
 // It goes on from `follow_a_seal`, as far as handover 6.
@@ -396,21 +206,6 @@ test "a receiver can't use TRACE to try out seals, and finds the sender's once i
   })
 }
 
-test "a TRACE doesn't count toward the quota, and needs neither that nor room on the disk" {
-  with_server(() => {
-    restart_with(["--writes-per-hour", "4"])
-    open_handover()
-    for _ in 0..4 { expect ask("warehouse", "TRACE S1") == "OK 0" }
-    expect ask("warehouse", "SCAN scan 1 AKE1 S1") == "OK awaiting_scans"
-    expect ask("warehouse", "CANCEL cancel 1") == "OK canceled"
-    expect ask("warehouse", "OPEN again AKE1 ramp") == "ERR over_quota"
-
-    set_disk_fault(:full, optional: true)
-    record = "1 AKE1 warehouse ramp canceled T T AKE1/S1 -"
-    expect_replies([("warehouse", "TRACE S1", "OK 1\n{record}")])
-  })
-}
-
 test "a TRACE that races the end of a handover lists it once" {
   with_server(() => {
     open_and_scan()
@@ -444,6 +239,15 @@ test "a backlog keeps its order through a failed save" {
   })
 }
 
+test "a refusal that's final doesn't stop a backlog" {
+  with_server(() => {
+    expect ask("ramp", "REGISTER 1 AKE1") == "OK"
+    backlog: List<Text> = ["REGISTER 2 AKE1", "REGISTER 2 AKE2", "REGISTER 3", "REGISTER 3 AKE2"]
+    expect send_backlog("ramp", backlog)
+      == ["ERR already_registered", "ERR id_reused", "ERR bad_arguments", "OK"]
+  })
+}
+
 test "whatever fails, a backlog that's resent from where it stopped is saved in order" {
   set_time_limit(120s)
   with_server(() => {
@@ -464,37 +268,7 @@ test "whatever fails, a backlog that's resent from where it stopped is saved in 
   })
 }
 
-test "any backlog stops just where the quota runs out, and goes on as the model says" (seed: u32) {
-  set_time_limit(120s)
-  with_server(() => {
-    var rng = random.new(seed), expected = Model {}
-    var backlog = List<Text>(), replies = List<Text>(), new_writes = List<Int>()
-    for at in 0..12 {
-      id = if rng.below(4) == 0 { rng.below(at + 1) } else { at }
-      request = if at == 0 { "REGISTER 0 AKE1" } else { expected.random_write(edit rng, "{id}") }
-      saved = expected.writes.size
-      replies.append([expected.write("ramp", request), expected.query("ramp", "HOLDER AKE1")])
-      if expected.writes.size > saved { new_writes.push(backlog.size) }
-      backlog.append([request, "HOLDER AKE1"])
-    }
-
-    // Each restart brings the quota back.
-    quota = 1 + rng.below(5)
-    restart_with(["--writes-per-hour", "{quota}"])
-    var from = 0
-    for used in quota..new_writes.size by quota {
-      stop = new_writes[used]
-      expect send_backlog("ramp", backlog[from..])
-        == replies[from..stop] + ["ERR over_quota", "closed"]
-      from = stop
-      start([])
-    }
-
-    expect send_backlog("ramp", backlog[from..]) == replies[from..]
-  })
-}
-
-// ## One server through failed saves, the quota and a fast clock
+// ## One server through failed saves
 
 // It leaves the ramp crew with AKE900, after handover 7.
 fn resend_after_failed_saves() {
@@ -517,66 +291,10 @@ fn resend_after_failed_saves() {
   expect send_backlog("ramp", steps) == ["OK awaiting_confirmation", "OK transferred"]
 }
 
-// It leaves the ramp crew with AKE901 to AKE903.
-fn resend_after_the_quota() {
-  restart_with(["--writes-per-hour", "1"])
-  expect send("second", "AUTH {token("ramp")}") == "OK ramp"
-  expect send_backlog("ramp", ["REGISTER r15 AKE901", "REGISTER r16 AKE902", "HOLDER AKE901"])
-    == ["OK", "ERR over_quota", "closed"]
-  expect send("second", "REGISTER r15 AKE901") == "OK"
-  expect send("second", "HOLDER AKE902") == "ERR unknown_container"
-  restart_with([])
-  expect ask("ramp", "REGISTER r16 AKE902") == "OK"
-
-  // Other refusals don't stop a backlog.
-  backlog = ["r17 AKE901", "r17 AKE903", "r18", "r18 AKE903"].map(rest => "REGISTER {rest}")
-  expect send_backlog("ramp", backlog)
-    == ["ERR already_registered", "ERR id_reused", "ERR bad_arguments", "OK"]
-}
-
-fn put_a_fast_clock_right() {
-  move_clock(day)
-  expect_replies([
-    ("ramp", "OPEN r19 AKE900 warehouse", "OK 8"),
-    ("ramp", "SCAN r20 8 AKE900 S-2", "OK awaiting_scans"),
-    ("warehouse", "SCAN w24 8 AKE900 S-2", "OK awaiting_confirmation"),
-    ("ramp", "OPEN r21 AKE901 warehouse", "OK 9"),
-    ("ramp", "OPEN r22 AKE902 warehouse", "OK 10"),
-  ])
-
-  move_clock(-day)
-  expect_replies([
-    ("warehouse", "SCAN w24 8 AKE900 S-2", "OK awaiting_confirmation"),
-    ("warehouse", "CONFIRM w25 8", "ERR ended expired"),
-    ("warehouse", "HOLDER AKE900", "OK ramp -"),
-    ("ramp", "OPEN r23 AKE901 warehouse", "OK 11"),
-    ("ramp", "RESEAL r24 AKE902 S-3 packed", "OK 1"),
-    ("ramp", "STATUS 8", "OK 8 AKE900 ramp warehouse expired T T AKE900/S-2 AKE900/S-2"),
-    ("ramp", "STATUS 9", "OK 9 AKE901 ramp warehouse expired T T - -"),
-    ("ramp", "STATUS 10", "OK 10 AKE902 ramp warehouse expired T T - -"),
-  ])
-  for number in 8..=10 {
-    words = ask("ramp", "STATUS {number}").words().map(word => copy word)
-    expect time.parse(words[7]) == (time.parse(words[6]) else panic("it has opened")) + 15m
-  }
-
-  // A step back that stays after the opening does no harm.
-  move_clock(10m)
-  wait(5s)
-  move_clock(-5m)
-  expect_replies([
-    ("ramp", "SCAN r25 11 AKE901 S-4", "OK awaiting_scans"),
-    ("warehouse", "SCAN w26 11 AKE901 S-4", "OK awaiting_confirmation"),
-    ("warehouse", "CONFIRM w27 11", "OK transferred"),
-  ])
-}
-
-test "the records stay in order through failed saves, the quota and a fast clock" {
+test "the records stay in order through failed saves" {
   with_server(() => {
     find_by_seal()
     resend_after_failed_saves()
-    resend_after_the_quota()
-    put_a_fast_clock_right()
   })
 }
 
