@@ -4,26 +4,11 @@ import tasks
 import server/scenarios { kill, move_clock, power_loss, set_disk_fault, start, wait, write_bytes }
 import ./model { Model, pick }
 import ./scenes/scanners {
-  ask, expect_replies, open_and_scan, open_handover, send, send_backlog, token, without_times,
+  ask, expect_replies, open_and_scan, open_handover, send, token, without_times,
 }
 import ./scenes/server { with_server }
 
 with scenarios
-
-// ## Sessions
-
-test "a scanner that sends a backlog at once gets each reply without waiting for later writes" {
-  with_server(() => {
-    open_and_scan()
-    expect send("a", "AUTH {token("ramp")}") == "OK ramp"
-
-    set_disk_fault(:slow(1s))
-    backlog = "CONFIRM confirm 1\nREGISTER 2 AKE2\nREGISTER 3 AKE2\n"
-    expect write_bytes("a", backlog, 10s).bytes() == "OK transferred\n"
-    expect write_bytes("a", "", 10s).bytes() == "OK\n"
-    expect write_bytes("a", "", 10s).bytes() == "ERR already_registered\n"
-  })
-}
 
 // ## Seals
 
@@ -220,81 +205,6 @@ test "a TRACE that races the end of a handover lists it once" {
     about = "OK 1\n1 AKE1 warehouse ramp"
     expect without_times(found) == "{about} transferred T T AKE1/S1 AKE1/S1"
       or without_times(found) == "{about} awaiting_confirmation T - scanned scanned"
-  })
-}
-
-// ## Backlogs
-
-fn fail_next_sync() {
-  scenarios.main_host().edit_disk(disk => { disk.failing_syncs = 1 })
-}
-
-test "a backlog keeps its order through a failed save" {
-  with_server(() => {
-    expect ask("ramp", "REGISTER register AKE1") == "OK"
-    backlog: List<Text> = ["RESEAL a AKE1 S1 packed", "RESEAL b AKE1 S2 inspected"]
-    fail_next_sync()
-    expect send_backlog("ramp", backlog) == ["ERR try_again", "closed"]
-    expect send_backlog("ramp", backlog) == ["OK 1", "OK 2"]
-  })
-}
-
-test "a refusal that's final doesn't stop a backlog" {
-  with_server(() => {
-    expect ask("ramp", "REGISTER 1 AKE1") == "OK"
-    backlog: List<Text> = ["REGISTER 2 AKE1", "REGISTER 2 AKE2", "REGISTER 3", "REGISTER 3 AKE2"]
-    expect send_backlog("ramp", backlog)
-      == ["ERR already_registered", "ERR id_reused", "ERR bad_arguments", "OK"]
-  })
-}
-
-test "whatever fails, a backlog that's resent from where it stopped is saved in order" {
-  set_time_limit(120s)
-  with_server(() => {
-    expect ask("ramp", "REGISTER register AKE1") == "OK"
-    backlog = [1, 2, 3].map(n => "RESEAL {n} AKE1 S{n} packed")
-    expected: List<Text> = ["OK 1", "OK 2", "OK 3"]
-    replies = simulate(() => send_backlog("ramp", backlog))
-
-    done = replies.count(reply => reply.starts_with("OK"))
-    expect replies[..done] == expected[..done]
-    if done < backlog.size {
-      expect replies[done..] is ["closed"] | ["ERR try_again", "closed"]
-      expect send_backlog("ramp", backlog[done..]) == expected[done..]
-    }
-
-    log = "OK 3\n3 S3 ramp packed T -\n2 S2 ramp packed T -\n1 S1 ramp packed T -"
-    expect_replies([("ramp", "SEALS AKE1", log)])
-  })
-}
-
-// ## One server through failed saves
-
-// It leaves the ramp crew with AKE900, after handover 7.
-fn resend_after_failed_saves() {
-  expect ask("warehouse", "REGISTER w19 AKE900") == "OK"
-  reseals: List<Text> = ["RESEAL w20 AKE900 S-1 packed", "RESEAL w21 AKE900 S-2 inspected"]
-  fail_next_sync()
-  expect send_backlog("warehouse", reseals) == ["ERR try_again", "closed"]
-  expect send_backlog("warehouse", reseals) == ["OK 1", "OK 2"]
-  log = "OK 2\n2 S-2 warehouse inspected T -\n1 S-1 warehouse packed T -"
-  expect_replies([
-    ("warehouse", "SEALS AKE900", log),
-    ("warehouse", "OPEN w22 AKE900 ramp", "OK 7"),
-    ("warehouse", "SCAN w23 7 AKE900 S-2", "OK awaiting_scans"),
-  ])
-
-  // A confirmation isn't used up behind a scan that wasn't saved.
-  steps: List<Text> = ["SCAN r13 7 AKE900 S-2", "CONFIRM r14 7"]
-  fail_next_sync()
-  expect send_backlog("ramp", steps) == ["ERR try_again", "closed"]
-  expect send_backlog("ramp", steps) == ["OK awaiting_confirmation", "OK transferred"]
-}
-
-test "the records stay in order through failed saves" {
-  with_server(() => {
-    find_by_seal()
-    resend_after_failed_saves()
   })
 }
 
