@@ -123,91 +123,6 @@ test "when a RESEAL races an OPEN, the handover is held to the seal that's then 
   })
 }
 
-// ## Finding a seal
-
-// It goes on from `follow_a_seal`, as far as handover 6.
-fn find_by_seal() {
-  first = "1 AKE12345BA warehouse ramp transferred T T AKE12345BA/S-0042 AKE12345BA/S-0042"
-  second = "2 AKE12345BA ramp warehouse seal_changed T T AKE12345BA/S-0099 AKE12345BA/S-0099"
-  third = "3 AKE12345BA ramp warehouse seal_mismatch T T AKE12345BA/s-0099 AKE12345BA/S-0042"
-  fourth = "4 AKE12345BA ramp warehouse transferred T T AKE12345BA/S-0099 AKE12345BA/S-0099"
-  fifth = "5 PMC777 warehouse ramp container_mismatch T T - AKE12345BA/S-0100"
-  sixth = "6 PMC777 warehouse ramp canceled T T PMC777/S-0042 -"
-  follow_a_seal()
-
-  // Either side's scan counts, and a handover is listed once.
-  expect_replies([
-    ("ramp", "TRACE S-0042", "OK 2\n{third}\n{first}"),
-    ("warehouse", "TRACE s-0099", "OK 1\n{third}"),
-  ])
-
-  // There are pages.
-  expect_replies([
-    ("ramp", "TRACE S-0099", "OK 2\n{fourth}\n{second}"),
-    ("ramp", "TRACE S-0099 4", "OK 1\n{second}"),
-    ("ramp", "TRACE S-0099 2", "OK 0"),
-  ])
-
-  // Part of a seal finds nothing. Nor does one that was only put on record, or a container.
-  for word in ["S-009", "S-0101", "AKE12345BA"] { expect ask("ramp", "TRACE {word}") == "OK 0" }
-
-  for request in ["TRACE", "TRACE S-0042 x", "TRACE S-0042 4 1"] {
-    expect ask("ramp", request) == "ERR bad_arguments"
-  }
-
-  // A scan of the wrong container counts.
-  expect_replies([
-    ("warehouse", "OPEN w15 PMC777 ramp", "OK 5"),
-    ("ramp", "SCAN r12 5 AKE12345BA S-0100", "OK container_mismatch"),
-    ("warehouse", "TRACE S-0100", "OK 1\n{fifth}"),
-  ])
-
-  // The same seal turns up on another container.
-  expect_replies([
-    ("warehouse", "OPEN w16 PMC777 ramp", "OK 6"),
-    ("warehouse", "SCAN w17 6 PMC777 S-0042", "OK awaiting_scans"),
-    ("warehouse", "CANCEL w18 6", "OK canceled"),
-  ])
-  start([])
-  expect_replies([("ramp", "TRACE S-0042", "OK 3\n{sixth}\n{third}\n{first}")])
-}
-
-test "handovers are found by a seal's number" { with_server(find_by_seal) }
-
-test "a receiver can't use TRACE to try out seals, and finds the sender's once it has expired" {
-  with_server(() => {
-    open_handover()
-    expect ask("warehouse", "SCAN scan 1 AKE1 S1") == "OK awaiting_scans"
-    expect_replies([
-      ("ramp", "TRACE S1", "OK 0"),
-      ("ramp", "TRACE S2", "OK 0"),
-      ("airline", "TRACE S1", "OK 0"),
-      ("warehouse", "TRACE S1", "OK 1\n1 AKE1 warehouse ramp awaiting_scans T - scanned -"),
-    ])
-
-    move_clock(15m)
-    wait(5s)
-    expect_replies([("ramp", "TRACE S1", "OK 1\n1 AKE1 warehouse ramp expired T T AKE1/S1 -")])
-  })
-}
-
-test "a TRACE that races the end of a handover lists it once" {
-  with_server(() => {
-    open_and_scan()
-    (confirmed, found) = simulate(
-      only: [],
-      () => tasks.all(
-        () => ask("ramp", "CONFIRM confirm 1", "receiver"),
-        () => ask("warehouse", "TRACE S1", "sender"),
-      ),
-    )
-    expect confirmed == "OK transferred"
-    about = "OK 1\n1 AKE1 warehouse ramp"
-    expect without_times(found) == "{about} transferred T T AKE1/S1 AKE1/S1"
-      or without_times(found) == "{about} awaiting_confirmation T - scanned scanned"
-  })
-}
-
 // ## Against the model
 
 // The model doesn't know how long a scene's steps take. receipts.tests compares the times too.

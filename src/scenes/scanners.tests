@@ -56,6 +56,12 @@ pub fn open_and_scan() {
   expect ask("ramp", "SCAN scan 1 AKE1 S1") == "OK awaiting_confirmation"
 }
 
+// As `open_and_scan`, and then the ramp crew has confirmed. So it holds AKE1, with S1 on record.
+pub fn transfer_to_ramp() {
+  open_and_scan()
+  expect ask("ramp", "CONFIRM confirm 1") == "OK transferred"
+}
+
 // Replaces each word that's a whole RFC 3339 time with T, even if it was scanned as a seal.
 pub fn without_times(reply: Str) -> Text {
   lines = reply.split('\n').map(line => line.split(' ').map(hide_time).join(" "))
