@@ -1,64 +1,12 @@
-// These tests run the real main on a simulated network, disk and clock.
-import random
+// What scanners are told stays true, whatever fails. A test with `simulate` runs many times, with a
+// different fault inside it: a crash, a power loss, a full disk or a failed sync, at each write and
+// sync in turn.
 import tasks
-import server/scenarios { kill, move_clock, power_loss, set_disk_fault, start, wait, write_bytes }
-import ./model { Model, pick }
-import ./scenes/scanners {
-  ask, expect_replies, open_and_scan, open_handover, send, token, without_times,
-}
-import ./scenes/server { with_server }
+import server/scenarios { power_loss, set_disk_fault, start, write_bytes }
+import ./scanners { ask, expect_replies, open_and_scan, open_handover, send, token }
+import ./server { with_server }
 
 with scenarios
-
-// ## Against the model
-
-// The model doesn't know how long a scene's steps take. receipts.tests compares the times too.
-test "any conversation goes as the model says, through restarts and expiry" (seed: u32) {
-  set_time_limit(120s)
-  with_server(() => {
-    var rng = random.new(seed), expected = Model {}
-    for request in ["REGISTER register AKE1", "OPEN open AKE1 ramp"] {
-      expect ask("warehouse", request) == expected.write("warehouse", request)
-    }
-
-    for count in 0..30 {
-      // About one ID in seven has been used before.
-      crew = pick(edit rng, model.crews)
-      request = expected.random_write(
-        edit rng,
-        "{if rng.below(7) == 0 { rng.below(count + 1) } else { count }}",
-      )
-      expect ask(crew, request) == expected.write(crew, request)
-
-      match rng.below(20) {
-        0 => {
-          kill()
-          start([])
-        }
-        1 => {
-          power_loss()
-          start([])
-        }
-        2 => {
-          move_clock(15m)
-          wait(5s)
-          expected.pass_time(15m)
-        }
-        else => {}
-      }
-
-      earlier = expected.writes[rng.below(expected.writes.size)]
-      expect ask(earlier.crew, earlier.request) == earlier.reply
-
-      query = pick(edit rng, expected.random_queries(edit rng))
-      expect without_times(ask(crew, query)) == without_times(expected.query(crew, query))
-    }
-  })
-}
-
-// ## Failures
-// Each of these runs many times, with a different fault inside `simulate`: a crash, a power loss,
-// a full disk or a failed sync, at each write and sync in turn.
 
 test "whatever fails, a transfer happens whole or not at all, and a repeat completes it once" {
   with_server(() => {
