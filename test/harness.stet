@@ -36,20 +36,19 @@ pub fn Scanner.expect_page_line(edit self, expected: Str) {
   if words.join(" ") != expected { panic("the page has {line}, and not {expected}") }
 }
 
-pub fn start_server(port: net.Port) -> exec.Child {
+pub const tokens = exec.EnvVar {
+  name: "TOKENS",
+  value: "warehouse:a-long-token-of-warehouse,ramp:a-long-token-of-ramp",
+}
+
+pub fn server_command(port: net.Port, flags: [Text] = []) -> exec.Command {
   program = Env.get("PROGRAM") else panic("PROGRAM isn't set")
-  command = exec.any_program(program, ["--listen", "127.0.0.1:{port}"])
-  tokens = exec.EnvVar {
-    name: "TOKENS",
-    value: "warehouse:a-long-token-of-warehouse,ramp:a-long-token-of-ramp",
-  }
+  exec.any_program(program, ["--listen", "127.0.0.1:{port}"] + flags)
+}
 
-  :started(server) = exec.start(command, exec.Start {
-    output: :pipe,
-    error: :inherit,
-    settings: [tokens],
-  }) else panic("the server didn't start")
-
+pub fn start_server(port: net.Port) -> exec.Child {
+  options = exec.Start { output: :pipe, error: :inherit, settings: [tokens] }
+  :started(server) = exec.start(server_command(port), options) else panic("the server didn't start")
   if Exec.stream(server, :output)?.next() is none { panic("the server didn't start") }
   server
 }

@@ -72,6 +72,18 @@ test "a refused write is told why" {
   })
 }
 
+test "an OPEN is refused for its container before its receiver is looked at" {
+  with_server(() => {
+    open_handover()
+    expect_replies([
+      ("ramp", "OPEN a AKE2 nobody", "ERR unknown_container"),
+      ("ramp", "OPEN b AKE1 nobody", "ERR not_holder"),
+      ("warehouse", "OPEN a AKE1 nobody", "ERR already_open 1"),
+      ("warehouse", "OPEN b AKE1 warehouse", "ERR already_open 1"),
+    ])
+  })
+}
+
 test "when two scanners open a handover of one container at once, only one succeeds" {
   with_server(() => {
     expect ask("warehouse", "REGISTER register AKE1") == "OK"

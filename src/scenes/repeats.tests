@@ -1,7 +1,7 @@
 // A write that is sent again, and an ID that is used for another request.
 import tasks
 import server/scenarios { day, move_clock, power_loss, set_disk_fault, start, wait }
-import ./scanners { ask, open_and_scan }
+import ./scanners { ask, expect_replies, open_and_scan, open_handover }
 import ./server { with_server }
 
 with scenarios
@@ -30,6 +30,17 @@ test "repeats get their original replies after the container has changed hands a
       expect ask(crew, request) == reply
       expect ask(crew, "HOLDER AKE1") == "OK warehouse -"
     }
+  })
+}
+
+test "a repeat may have more spaces, and leading zeros in the handover's number but not the seal" {
+  with_server(() => {
+    open_handover()
+    expect_replies([
+      ("warehouse", "SCAN scan 1 AKE1 S:1", "OK awaiting_scans"),
+      ("warehouse", "SCAN   scan 01 AKE1 S:1", "OK awaiting_scans"),
+      ("warehouse", "SCAN scan 1 AKE1 S:01", "ERR id_reused"),
+    ])
   })
 }
 

@@ -1,7 +1,7 @@
 // A container's log of seals, and the seal on record.
 import tasks
 import server/scenarios { power_loss, start }
-import ./scanners { ask, expect_replies, transfer_to_ramp }
+import ./scanners { ask, expect_replies, open_handover, transfer_to_ramp }
 import ./server { with_server }
 
 with scenarios
@@ -105,6 +105,19 @@ test "a container can be sealed before its first handover, even with another's o
         "SEALS AKE2 3",
         "OK 2\n2 S2 warehouse correction T -\n1 S1 warehouse packed T -",
       ),
+    ])
+  })
+}
+
+test "a seal may have a colon, or be just a dash, and is shown as it was scanned" {
+  with_server(() => {
+    open_handover()
+    expect_replies([
+      ("warehouse", "SCAN scan 1 AKE1 S:1", "OK awaiting_scans"),
+      ("ramp", "SCAN scan 1 AKE1 -", "OK seal_mismatch"),
+      ("warehouse", "TRACE -", "OK 1\n1 AKE1 warehouse ramp seal_mismatch T T AKE1/S:1 AKE1/-"),
+      ("warehouse", "RESEAL pack AKE1 S:1 packed", "OK 1"),
+      ("warehouse", "SEALS AKE1", "OK 1\n1 S:1 warehouse packed T 1"),
     ])
   })
 }

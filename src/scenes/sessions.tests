@@ -1,7 +1,9 @@
 // Signing in, and how a connection is read and closed.
 import random
 import server/scenarios { checkpoint, close, send_sigterm, start, wait, write_bytes }
-import ./scanners { ask, open_and_scan, send, token }
+import ./scanners {
+  ask, expect_replies, open_and_scan, open_handover, send, send_backlog, token, tokens_setting,
+}
 import ./server { with_server }
 
 with scenarios
@@ -40,12 +42,51 @@ test "a revoked token is refused after a restart, and the crew's other scanner c
   })
 }
 
+test "a crew that loses its tokens keeps its containers, its scans and its replies" {
+  with_server(() => {
+    open_handover()
+    expect ask("warehouse", "REGISTER register-2 AKE2") == "OK"
+    expect ask("warehouse", "SCAN scan 1 AKE1 S1") == "OK awaiting_scans"
+
+    start(["TOKENS=ramp:{token("ramp")}"])
+    expect_replies([
+      ("ramp", "SCAN scan 1 AKE1 S1", "OK awaiting_confirmation"),
+      ("ramp", "CONFIRM confirm 1", "OK transferred"),
+      ("ramp", "HOLDER AKE2", "OK warehouse -"),
+      ("ramp", "OPEN back AKE1 warehouse", "ERR unknown_crew"),
+    ])
+
+    start([tokens_setting()])
+    expect_replies([
+      ("warehouse", "SCAN scan 1 AKE1 S1", "OK awaiting_scans"),
+      ("ramp", "OPEN back AKE1 warehouse", "ERR unknown_crew"),
+      ("ramp", "OPEN again AKE1 warehouse", "OK 2"),
+    ])
+  })
+}
+
 test "bad arguments leave the connection open, and an unknown command closes it" {
   with_server(() => {
     reply = write_bytes("a", "AUTH {token("ramp")}\r\nHOLDER ake1\nHELLO\nHOLDER AKE1\n", 1s)
     expect reply.bytes() == "OK ramp\nERR bad_arguments\nERR unknown_command\n"
     expect reply.is_closed()
     expect ask("ramp", "HOLDER {"A".repeat(1_024)}") == "ERR too_long"
+  })
+}
+
+test "a line may have 1,024 bytes, and a longer one closes the connection" {
+  with_server(() => {
+    expect ask("ramp", "REGISTER register AKE1") == "OK"
+    expect send_backlog("ramp", ["HOLDER AKE1".pad_end(1_024)]) == ["OK ramp -"]
+    expect send_backlog("ramp", ["HOLDER AKE1".pad_end(1_025)]) == ["ERR too_long", "closed"]
+  })
+}
+
+test "an empty line closes the connection, and the lines after it aren't run" {
+  with_server(() => {
+    expect send_backlog("ramp", ["REGISTER 1 AKE1", "", "REGISTER 2 AKE2"])
+      == ["OK", "ERR unknown_command", "closed"]
+    expect ask("ramp", "HOLDER AKE2") == "ERR unknown_container"
   })
 }
 
