@@ -1,5 +1,10 @@
 // Proves that no reply gives away a seal while its handover is open, so that one side can't copy
 // the other's scan. Nothing calls this code.
+//
+// A proof can't compare two walks of a table on disk, so the reads with pages are covered in parts:
+// - HISTORY and TRACE are made of records, and `records_hide_scans` covers each record.
+// - `queries.handovers_with_seal` claims that no TRACE goes by another crew's scan.
+// - SEALS shows a log of seals, and `after_scan` claims that the logs are untouched.
 import ./commands { Policy }
 import ./handover { Handover, Scan }
 import ./names { ContainerNumber, Crew, HandoverId, RequestId, SealNumber }
@@ -48,33 +53,27 @@ fn after_scan(state: State, policy: Policy, scanning: Scanning, seal: SealNumber
 }
 
 // Whichever seal was scanned, every HOLDER and STATUS gets the same reply.
-pub fn queries_hide_seal(
+pub fn holder_and_status_hide_seal(
   state: State,
   policy: Policy,
   scanning: Scanning,
   seal: SealNumber,
   other_seal: SealNumber,
   crew: Crew,
-  query: Query,
+  container: ContainerNumber,
+  number: HandoverId,
 ) -> Bool fails nothing {
   claim result
 
-  // A proof can't compare two walks of a disk table's index, so `records_hide_scans` covers this.
-  if query is :history(_, _) { return true }
-
-  // Nor can it compare two pages of a log, so `after_scan` claims that the logs are untouched.
-  if query is :seals(_, _) { return true }
-
-  // Nor two traces, so `queries.handovers_with_seal` claims that none goes by another crew's scan.
-  if query is :trace(_, _) { return true }
-
   one = after_scan(state, policy, scanning, seal) else return true
   other = after_scan(state, policy, scanning, other_seal) else return true
-  queries.answer(one, crew, query) == queries.answer(other, crew, query)
+  holder = Query.holder(container)
+  status = Query.status(number)
+  queries.answer(one, crew, holder) == queries.answer(other, crew, holder)
+    and queries.answer(one, crew, status) == queries.answer(other, crew, status)
 }
 
 // An open handover's record shows which sides have scanned, and nothing of what they scanned.
-// `queries.answer` claims that a HISTORY or a TRACE is made of such records alone.
 pub proof fn records_hide_scans(id: HandoverId, one: Handover, other: Handover) {
   require differ_only_in_open_scans(one, other)
 

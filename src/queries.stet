@@ -6,7 +6,11 @@ import ./refusal { Refusal }
 import ./seals { SealEntry }
 import ./state { Container, State }
 
-const records_per_page = 100
+// A page has this many records or entries at most.
+const page_size = 100
+
+type HandoverRow = (HandoverId, Handover)
+type EntryRow = ((ContainerNumber, Int), SealEntry)
 
 pub fn answer(state: State, crew: Crew, query: Query) -> Text {
   // HOLDER and STATUS say what's on record for the container or handover that was asked about.
@@ -25,23 +29,22 @@ pub fn answer(state: State, crew: Crew, query: Query) -> Text {
     }
   }
 
-  // A history shows nothing but its records.
-  claim if query is :history(number, _) and state.containers.row(number) is not none {
-    any history(_, _, _) returned records { result == page(records) }
-  }
-
-  // A log of seals shows nothing but its entries.
-  claim if query is :seals(number, before) and state.containers.row(number) is not none {
-    any seal_log(_, asked, below) returned entries {
-      asked == number and below == before and result == page(entries)
+  // A page shows nothing but the rows that were found for what was asked.
+  claim if query is :history(number, before) and state.containers.row(number) is not none {
+    any history(_, asked, below) returned found {
+      (asked, below) == (number, before) and result == page_of_records(found)
     }
   }
 
-  // A trace shows nothing but the records of the handovers that were found for that crew and seal.
+  claim if query is :seals(number, before) and state.containers.row(number) is not none {
+    any seal_log(_, asked, below) returned found {
+      (asked, below) == (number, before) and result == page_of_entries(found)
+    }
+  }
+
   claim if query is :trace(seal, before) {
     any handovers_with_seal(_, by, asked, below) returned found {
-      (by, asked, below) == (crew, seal, before)
-        and result == page(found.map(((id, it)) => describe(id, it)))
+      (by, asked, below) == (crew, seal, before) and result == page_of_records(found)
     }
   }
 
@@ -56,34 +59,32 @@ pub fn answer(state: State, crew: Crew, query: Query) -> Text {
     }
     :history(number, before) => {
       if not state.containers.has(number) { return Refusal.unknown_container.reply() }
-      page(history(state, number, before))
+      page_of_records(history(state, number, before))
     }
     :seals(number, before) => {
       if not state.containers.has(number) { return Refusal.unknown_container.reply() }
-      page(seal_log(state, number, before))
+      page_of_entries(seal_log(state, number, before))
     }
-    :trace(seal, before) =>
-      page(handovers_with_seal(state, crew, seal, before).map(((id, found)) => describe(id, found)))
+    :trace(seal, before) => page_of_records(handovers_with_seal(state, crew, seal, before))
   }
 }
 
-fn page(records: [Text]) -> Text {
-  var reply = "OK {records.size}"
-  for record in records { reply.add("\n{record}") }
-  reply
-}
+// ## Finding a page's rows
 
 // Returns one page of a container's handovers, newest first.
-fn history(state: State, number: ContainerNumber, before: HandoverId?) -> List<Text> {
-  claim every line in result {
-    any id: HandoverId {
-      state.handovers.row(id) is some(found) and line == describe(id, found)
-    }
-  }
+fn history(state: State, number: ContainerNumber, before: HandoverId?) -> List<HandoverRow> {
+  claim every (id, it) in result { state.handovers.row(id) == it }
 
   all = state.handovers.all_with_key(it => it.container, number)
-  wanted = if before is some(id) { all.before(id) } else { all }
-  wanted.reversed().limit(records_per_page).to_list().map(((id, found)) => describe(id, found))
+  all.before(before).reversed().limit(page_size).to_list()
+}
+
+// Returns one page of a container's log of seals, newest first.
+fn seal_log(state: State, number: ContainerNumber, before: Int?) -> List<EntryRow> {
+  claim every (key, entry) in result { key.0 == number and state.seals.row(key) == entry }
+
+  all = state.seals.all().under(number)
+  all.before(before.map(end => (number, end))).reversed().limit(page_size).to_list()
 }
 
 // Returns one page of the handovers in which the seal was scanned, newest first. An open one is
@@ -93,7 +94,7 @@ fn handovers_with_seal(
   crew: Crew,
   seal: SealNumber,
   before: HandoverId?,
-) -> List<(HandoverId, Handover)> {
+) -> List<HandoverRow> {
   claim result.size <= 100
 
   // Each is on record, with a scan of exactly that seal.
@@ -117,10 +118,10 @@ fn handovers_with_seal(
 
   ended = state.handovers.all_with_key(it => it.ended_seal, seal)
   own = state.handovers.all_with_key(it => it.open_seal, (crew, seal))
-  var found = ended.before(before).reversed().limit(records_per_page).to_list()
-  found.append(own.before(before).reversed().limit(records_per_page).to_list())
+  var found = ended.before(before).reversed().limit(page_size).to_list()
+  found.append(own.before(before).reversed().limit(page_size).to_list())
   found.sort_by(((id, _)) => -Int(id))
-  found.truncate(records_per_page)
+  found.truncate(page_size)
 
   // A proof doesn't know which rows an index on disk gives, so they're checked.
   if not found.all(((_, it)) => is_found_by(it, crew, seal)) { panic("an index has a wrong row") }
@@ -134,7 +135,7 @@ fn is_found_by(it: Handover, crew: Crew, seal: SealNumber) -> Bool {
   by_sender or by_receiver
 }
 
-fn is_newest_first(found: [(HandoverId, Handover)]) -> Bool {
+fn is_newest_first(found: [HandoverRow]) -> Bool {
   claim if result {
     every later in 0..found.size {
       every earlier in 0..later { Int(found[earlier].0) > Int(found[later].0) }
@@ -148,6 +149,20 @@ fn is_newest_first(found: [(HandoverId, Handover)]) -> Bool {
   true
 }
 
+// ## Wording
+
+fn page_of_records(found: [HandoverRow]) -> Text { page(found.map(((id, it)) => describe(id, it))) }
+
+fn page_of_entries(found: [EntryRow]) -> Text {
+  page(found.map(((key, it)) => describe_entry(key.1, it)))
+}
+
+fn page(lines: [Text]) -> Text {
+  var reply = "OK {lines.size}"
+  for line in lines { reply.add("\n{line}") }
+  reply
+}
+
 pub fn describe(id: HandoverId, it: Handover) -> Text {
   ended_at = it.ending.map(ending => "{ending.at}") else "-"
   scans = "{describe_scan(it, it.sender_scan)} {describe_scan(it, it.receiver_scan)}"
@@ -158,24 +173,6 @@ pub fn describe(id: HandoverId, it: Handover) -> Text {
 fn describe_scan(owner: Handover, scan: Scan?) -> Text {
   some(Scan { container, seal }) = scan else return "-"
   if owner.is_open() { "scanned" } else { "{container}/{seal}" }
-}
-
-// Returns one page of a container's log of seals, newest first.
-fn seal_log(state: State, number: ContainerNumber, before: Int?) -> List<Text> {
-  claim every line in result {
-    any n: Int {
-      state.seals.row((number, n)) is some(entry) and line == describe_entry(n, entry)
-    }
-  }
-
-  all = state.seals.all().under(number)
-  wanted = if before is some(end) { all.before((number, end)) } else { all }
-  entries = wanted.reversed().limit(records_per_page).to_list()
-  prove every (key, entry) in entries {
-    key.0 == number and state.seals.row((number, key.1)) == entry
-  }
-
-  entries.map(((key, entry)) => describe_entry(key.1, entry))
 }
 
 fn describe_entry(entry_number: Int, it: SealEntry) -> Text {
