@@ -7,17 +7,10 @@ import ./refusal { Refusal }
 import ./seals { ResealReason, SealEntry }
 import ./state { Container, State }
 
-// The upper bound is the most that a rate limit can count.
-pub type WritesPerHour = Int where 1 <= it <= 0x7fff_ffff
-
 pub type TimeAllowed = Duration where it > 0s
 
-// What the operator chose when starting the server.
-pub data Policy { crews: List<Crew>, expire_after: TimeAllowed, writes_per_hour: WritesPerHour }
-
-// The time for a change to the records. The store's `tx.now` won't do, since it stands still when
-// the clock is set back by up to a minute, and so hides that the clock is before an opening time.
-pub fn read_clock() -> Moment { Clock.now().round_down(1ms) }
+// The operator's settings that commands go by.
+pub data Policy { crews: List<Crew>, expire_after: TimeAllowed }
 
 // Returns the reply.
 pub fn run(edit state: State, policy: Policy, crew: Crew, command: Command, now: Moment) -> Text {

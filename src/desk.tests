@@ -9,7 +9,7 @@ import ./state { State }
 pub data Desk { state: State = State {}, now: Moment = Moment.epoch(), request_count: Int = 0 }
 
 fn policy() -> Policy {
-  Policy { crews: ["warehouse", "ramp", "airline"], expire_after: 15m, writes_per_hour: 100_000 }
+  Policy { crews: ["warehouse", "ramp", "airline"], expire_after: 15m }
 }
 
 // The warehouse holds AKE1, and has opened handover 1 to the ramp crew. Each crew in `scanned_by`

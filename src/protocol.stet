@@ -3,6 +3,9 @@ import ./handover { Scan, Step }
 import ./names { ContainerNumber, Crew, HandoverId, RequestId, SealNumber }
 import ./seals { ResealReason }
 
+pub const max_line_size = 1_024
+pub const max_token_size = max_line_size - "AUTH ".size
+
 pub type Request = sign_in(token: Text) | query(Query) | write(id: RequestId, command: Command)
 
 pub type Query =

@@ -78,6 +78,10 @@ pub fn State.seal_on_record(self, number: ContainerNumber) -> SealNumber? {
 
 pub const database = saved_state.Database<State>.new()
 
+// The time for a change to the records. The store's `tx.now` won't do, since it stands still when
+// the clock is set back by up to a minute, and so hides that the clock is before an opening time.
+pub fn read_clock() -> Moment { Clock.now().round_down(1ms) }
+
 pub State is saved_state.Stored {
   // This runs after every change, and nothing is saved if a rule is broken.
   fn rules(before: State, after: State, edit tx: saved_state.Tx) {

@@ -11,28 +11,23 @@ import server/rules
 import server/saved_state
 import server/slots
 import server/store
-import ./commands { Policy }
 import ./names { Crew, RequestId }
-import ./protocol { Command, ParseError, Query }
+import ./options { Options }
+import ./protocol { Command, ParseError, Query, max_line_size }
 import ./queries
 import ./receipts
-import ./state { State, database }
+import ./state { State, database, read_clock }
 
-pub const max_line_size = 1_024
 const sign_in_timeout = 10s
 
-pub const options: listener.Options = listener.Options {
+pub const listener_options: listener.Options = listener.Options {
   idle_timeout: 5m,
   request_read_timeout: 30s,
   shutdown_timeout: 4s,
   evict_when_full: :any_idle,  // Scanners vanish without closing, and reconnect by themselves.
 }
 
-pub fn handle_connection(
-  edit connection: listener.Connection,
-  tokens: config.Tokens,
-  policy: Policy,
-) {
+pub fn handle_connection(edit connection: listener.Connection, options: Options) {
   // Nothing is read or written before a sign-in, and each request is in the name of that crew.
   claim before answer_query(reader, _) {
     last sign_in returned some(signed_in) and signed_in == reader
@@ -62,7 +57,7 @@ pub fn handle_connection(
       or not every_write_is_settled()
   }
 
-  crew = sign_in(edit connection, tokens) else return
+  crew = sign_in(edit connection, options.tokens) else return
   loop {
     line = next_line(edit connection)
     request = protocol.parse(line) catch e {
@@ -78,7 +73,7 @@ pub fn handle_connection(
       :query(query) => answer_query(crew, query) catch e { report_failure(e) }
       :write(id, command) => {
         connection.flush()  // Earlier replies mustn't wait for the disk to save this one.
-        write(policy, crew, id, command) catch e { report_failure(e) }
+        write(options, crew, id, command) catch e { report_failure(e) }
       }
     }
 
@@ -116,7 +111,7 @@ fn sign_in(edit connection: listener.Connection, tokens: config.Tokens) -> Crew?
     :invalid => turn_away(edit connection, "bad_token")
     :try_later => turn_away(edit connection, "try_again")
     :valid(name) => {
-      crew = Crew.of(name) else panic("main has checked the crews' names")
+      crew = Crew.of(name) else panic("read_options has checked the crews' names")
       connection.send("OK {crew}\n")
       crew
     }
@@ -134,7 +129,7 @@ fn answer_query(crew: Crew, query: Query) -> Text {
   store.read_state(database.state(), state => queries.answer(state, crew, query))
 }
 
-fn write(policy: Policy, crew: Crew, id: RequestId, command: Command) -> Text {
+fn write(options: Options, crew: Crew, id: RequestId, command: Command) -> Text {
   // It looks up and runs just the request that it was given.
   claim before receipts.reply_to_repeat(_, by, under, what) {
     (by, under, what) == (crew, id, command)
@@ -159,15 +154,12 @@ fn write(policy: Policy, crew: Crew, id: RequestId, command: Command) -> Text {
   // Every write leaves a receipt, so a scanner that's stuck in a loop could fill everyone's disk.
   // Only a new receipt counts, which isn't known until it's saved. So a crew may have only as many
   // writes under way as are left in its quota, and the rest wait to see how those end.
-  quota = rate.Rate { name: "writes", n: policy.writes_per_hour, per: 1h }
+  quota = rate.Rate { name: "writes", n: options.writes_per_hour, per: 1h }
   answered = slots.run_when_free("quota {crew}", () => writes_left(quota, crew), forever, () => {
     // The original may still be on its way to the disk, so run_once looks again.
     (reply, is_new) = database.change(rules.no_caller(), (state, _) => {
       was_used = state.receipts.has((crew, id))
-      (
-        receipts.run_once(edit state, policy, crew, id, command, commands.read_clock()),
-        not was_used,
-      )
+      (receipts.run_once(edit state, options.policy, crew, id, command, read_clock()), not was_used)
     })
 
     if is_new { _ = rate.spend(quota, crew, 1) }  // The slot has kept room for it.
