@@ -27,6 +27,12 @@ pub const listener_options: listener.Options = listener.Options {
   evict_when_full: :any_idle,  // Scanners vanish without closing, and reconnect by themselves.
 }
 
+// Why a request has no final reply yet, so that the scanner has to send it again.
+table SendAgain | reply: Str {
+  try_again     | "ERR try_again"
+  over_quota    | "ERR over_quota"
+}
+
 pub fn handle_connection(edit connection: listener.Connection, options: Options) {
   // Nothing is read or written before a sign-in, and each request is in the name of that crew.
   claim before answer_query(reader, _) {
@@ -47,14 +53,12 @@ pub fn handle_connection(edit connection: listener.Connection, options: Options)
   }
 
   // Nothing overtakes a write that the scanner has to send again.
-  claim before write(_, _, _, _) { every_write_is_settled() }
-  claim before answer_query(_, _) { every_write_is_settled() }
+  claim before write(_, _, _, _) { write never failed }
+  claim before answer_query(_, _) { write never failed }
 
   // Once a scanner has signed in, only that or an unknown command makes this function hang up.
   claim if succeeds {
-    sign_in returned none
-      or protocol.parse failed ParseError.unknown_command
-      or not every_write_is_settled()
+    sign_in returned none or protocol.parse failed ParseError.unknown_command or write failed _
   }
 
   crew = sign_in(edit connection, options.tokens) else return
@@ -70,24 +74,18 @@ pub fn handle_connection(edit connection: listener.Connection, options: Options)
 
     reply: Text = match request {
       :sign_in(_) => "ERR already_signed_in"
-      :query(query) => answer_query(crew, query) catch e { report_failure(e) }
+      :query(query) => answer_query(crew, query) catch e { report_failure(e).reply }
       :write(id, command) => {
         connection.flush()  // Earlier replies mustn't wait for the disk to save this one.
-        write(options, crew, id, command) catch e { report_failure(e) }
+        write(options, crew, id, command) catch send_again {
+          // The scanner's later lines mustn't get ahead of this one.
+          connection.send("{send_again.reply}\n")
+          return
+        }
       }
     }
 
     connection.send("{reply}\n")
-
-    // The scanner has to send this write again, and its later lines mustn't get ahead of it.
-    if request is :write(_, _) and reply is "ERR try_again" | "ERR over_quota" { return }
-  }
-}
-
-// Whether each write so far on this connection has had its final reply.
-spec fn every_write_is_settled() -> Bool {
-  write never failed and every write(_, _, _, _) returned reply {
-    reply != "ERR try_again" and reply != "ERR over_quota"
   }
 }
 
@@ -129,7 +127,8 @@ fn answer_query(crew: Crew, query: Query) -> Text {
   store.read_state(database.state(), state => queries.answer(state, crew, query))
 }
 
-fn write(options: Options, crew: Crew, id: RequestId, command: Command) -> Text {
+// Returns the final reply.
+fn write(options: Options, crew: Crew, id: RequestId, command: Command) -> Text fails SendAgain {
   // It looks up and runs just the request that it was given.
   claim before receipts.reply_to_repeat(_, by, under, what) {
     (by, under, what) == (crew, id, command)
@@ -140,7 +139,7 @@ fn write(options: Options, crew: Crew, id: RequestId, command: Command) -> Text 
   }
 
   // Its reply is from a receipt, or from a change that the store has saved.
-  claim if succeeds and result != "ERR over_quota" and result != "ERR try_again" {
+  claim if succeeds {
     any receipts.reply_to_repeat(_, _, _, _) returned saved { saved == result }
       or (any receipts.run_once(_, _, _, _, _, _) returned reply { reply == result }
         and any saved_state.Database<State>.change<(Text, Bool)>(_, _, _) returned saved {
@@ -149,8 +148,13 @@ fn write(options: Options, crew: Crew, id: RequestId, command: Command) -> Text 
   }
 
   // A repeat needs no change to the store, so it's answered even while nothing can be saved.
-  if look_up_repeat(crew, id, command) is some(reply) { return reply }
+  (look_up_repeat(crew, id, command)
+      else save_within_quota(options, crew, id, command)) catch error.Error(e) {
+    fail report_failure(e)
+  }
+}
 
+fn save_within_quota(options: Options, crew: Crew, id: RequestId, command: Command) -> Text {
   // Every write leaves a receipt, so a scanner that's stuck in a loop could fill everyone's disk.
   // Only a new receipt counts, which isn't known until it's saved. So a crew may have only as many
   // writes under way as are left in its quota, and the rest wait to see how those end.
@@ -167,10 +171,10 @@ fn write(options: Options, crew: Crew, id: RequestId, command: Command) -> Text 
   })
 
   if answered is some(reply) { return reply }
-  if tasks.is_canceled() { return "ERR try_again" }
+  if tasks.is_canceled() { fail SendAgain.try_again }
 
   // It may be this request's own original that has just used up the quota.
-  look_up_repeat(crew, id, command) else "ERR over_quota"
+  look_up_repeat(crew, id, command) else fail SendAgain.over_quota
 }
 
 fn look_up_repeat(crew: Crew, id: RequestId, command: Command) -> Text? {
@@ -184,11 +188,11 @@ fn writes_left(quota: rate.Rate, crew: Crew) -> Int? {
 }
 
 // A write that fails may still have been saved. The scanner finds out by sending it again.
-fn report_failure(failure: error.Error) -> Text {
-  claim result == "ERR try_again"
+fn report_failure(failure: error.Error) -> SendAgain {
+  claim result.reply == "ERR try_again"
 
   Log.line("the store failed: {failure}")
-  "ERR try_again"
+  :try_again
 }
 
 pub fn send_goodbye(socket: net.Conn, reason: listener.EndReason) {
