@@ -3,7 +3,7 @@ import ./commands { Policy }
 import ./names { Crew, HandoverId }
 import ./protocol
 import ./queries
-import ./receipts
+import ./writes
 import ./state { State }
 
 pub data Desk { state: State = State {}, now: Moment = Moment.epoch(), request_count: Int = 0 }
@@ -26,7 +26,7 @@ pub fn Desk.send(edit self, crew: Crew, line: Str) -> Text {
   match protocol.parse(line) catch e { panic("{e}") } {
     :sign_in(_) => panic("a desk has no sessions")
     :query(query) => queries.answer(@state, crew, query)
-    :write(id, command) => receipts.run_once(edit @state, policy(), crew, id, command, @now)
+    :write(id, command) => writes.run_once(edit @state, policy(), crew, id, command, @now)
   }
 }
 

@@ -12,17 +12,17 @@ import server/store
 import ./commands
 import ./handover
 import ./options { Options, read_options }
-import ./privacy  // so that its claims are proved
+import ./rules/privacy  // so that its claims are proved
 import ./queries
-import ./receipts
+import ./writes
 import ./state { database, read_clock }
 import ./talk
 
 // The records change only by a scanner's write or by expiry, so no other path escapes their claims.
 claim never uses saved_state.Database.change except [talk.write, expire_handovers]
-claim never uses receipts.run_once except [talk.write]
-claim never uses commands.run except [receipts.run_once]
-claim never uses handover.Handover.take_step except [receipts.run_once]
+claim never uses writes.run_once except [talk.write]
+claim never uses commands.run except [writes.run_once]
+claim never uses handover.Handover.take_step except [writes.run_once]
 claim never uses handover.Handover.expire except [commands.expire_if_overdue]
 
 // They're read only by the functions that need a sign-in.

@@ -15,7 +15,7 @@ import ./names { Crew, RequestId }
 import ./options { Options }
 import ./protocol { Command, ParseError, Query, max_line_size }
 import ./queries
-import ./receipts
+import ./writes
 import ./state { State, database, read_clock }
 
 const sign_in_timeout = 10s
@@ -130,18 +130,18 @@ fn answer_query(crew: Crew, query: Query) -> Text {
 // Returns the final reply.
 fn write(options: Options, crew: Crew, id: RequestId, command: Command) -> Text fails SendAgain {
   // It looks up and runs just the request that it was given.
-  claim before receipts.reply_to_repeat(_, by, under, what) {
+  claim before writes.reply_to_repeat(_, by, under, what) {
     (by, under, what) == (crew, id, command)
   }
 
-  claim before receipts.run_once(_, _, by, under, what, _) {
+  claim before writes.run_once(_, _, by, under, what, _) {
     (by, under, what) == (crew, id, command)
   }
 
   // Its reply is from a receipt, or from a change that the store has saved.
   claim if succeeds {
-    any receipts.reply_to_repeat(_, _, _, _) returned saved { saved == result }
-      or (any receipts.run_once(_, _, _, _, _, _) returned reply { reply == result }
+    any writes.reply_to_repeat(_, _, _, _) returned saved { saved == result }
+      or (any writes.run_once(_, _, _, _, _, _) returned reply { reply == result }
         and any saved_state.Database<State>.change<(Text, Bool)>(_, _, _) returned saved {
           saved.0 == result
         })
@@ -163,7 +163,7 @@ fn save_within_quota(options: Options, crew: Crew, id: RequestId, command: Comma
     // The original may still be on its way to the disk, so run_once looks again.
     (reply, is_new) = database.change(rules.no_caller(), (state, _) => {
       was_used = state.receipts.has((crew, id))
-      (receipts.run_once(edit state, options.policy, crew, id, command, read_clock()), not was_used)
+      (writes.run_once(edit state, options.policy, crew, id, command, read_clock()), not was_used)
     })
 
     if is_new { _ = rate.spend(quota, crew, 1) }  // The slot has kept room for it.
@@ -178,7 +178,7 @@ fn save_within_quota(options: Options, crew: Crew, id: RequestId, command: Comma
 }
 
 fn look_up_repeat(crew: Crew, id: RequestId, command: Command) -> Text? {
-  store.read_state(database.state(), state => receipts.reply_to_repeat(state, crew, id, command))
+  store.read_state(database.state(), state => writes.reply_to_repeat(state, crew, id, command))
 }
 
 // Returns none once the quota is used up.

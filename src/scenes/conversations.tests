@@ -7,7 +7,7 @@ import ./server { with_server }
 
 with scenarios
 
-// The model doesn't know how long a scene's steps take. receipts.tests compares the times too.
+// The model doesn't know how long a scene's steps take. writes.tests compares the times too.
 test "any conversation goes as the model says, through restarts and expiry" (seed: u32) {
   set_time_limit(120s)
   with_server(() => {

@@ -1,10 +1,10 @@
-// Makes a write safe to send again. Its reply is saved in the same change as its effects, and is
-// kept for good, since nothing limits how long a scanner can be out of reach.
+// Runs a scanner's write just once. Its reply is saved in a receipt, in the same change as its
+// effects, and is kept for good, since nothing limits how long a scanner can be out of reach.
 import ./commands { Policy }
 import ./handover { Handover, Outcome, Scan, Step }
 import ./names { ContainerNumber, Crew, HandoverId, RequestId }
 import ./protocol { Command }
-import ./replies
+import ./rules/replies
 import ./seals { SealEntry }
 import ./state { Receipt, State }
 

@@ -5,13 +5,13 @@
 // - HISTORY and TRACE are made of records, and `records_hide_scans` covers each record.
 // - `queries.handovers_with_seal` claims that no TRACE goes by another crew's scan.
 // - SEALS shows a log of seals, and `after_scan` claims that the logs are untouched.
-import ./commands { Policy }
-import ./handover { Handover, Scan }
-import ./names { ContainerNumber, Crew, HandoverId, RequestId, SealNumber }
-import ./protocol { Command, Query }
-import ./queries
-import ./receipts
-import ./state { State }
+import ../commands { Policy }
+import ../handover { Handover, Scan }
+import ../names { ContainerNumber, Crew, HandoverId, RequestId, SealNumber }
+import ../protocol { Command, Query }
+import ../queries
+import ../writes
+import ../state { State }
 
 // Everything about a SCAN but its seal.
 pub data Scanning {
@@ -47,7 +47,7 @@ fn after_scan(state: State, policy: Policy, scanning: Scanning, seal: SealNumber
   Scanning { crew, id, handover: number, container, at } = scanning
   command = Command.step(number, :scan(Scan { container, seal }))
   var after = copy state
-  _ = receipts.run_once(edit after, policy, crew, id, command, at)
+  _ = writes.run_once(edit after, policy, crew, id, command, at)
   found = try after.handovers.get(number)
   if found.ending is none { after } else { none }
 }
@@ -138,7 +138,7 @@ fn reply_with(
 
   // allow(lost-edit): only the reply matters
   supposed.handovers.put(number, row)
-  receipts.run_once(edit supposed, policy, crew, id, command, now)
+  writes.run_once(edit supposed, policy, crew, id, command, now)
 }
 
 spec fn differ_only_in_open_scans(one: Handover, other: Handover) -> Bool {

@@ -1,11 +1,11 @@
-// What each reply promises about the records. These are only for `receipts.run_once` to claim. They
+// What each reply promises about the records. These are only for `writes.run_once` to claim. They
 // spell out the protocol's words again, so that a slip in the server's wording can't change both.
-import ./commands { Policy }
-import ./handover { Ending, Handover, Outcome, Step }
-import ./names { ContainerNumber, Crew, HandoverId }
-import ./protocol { Command }
-import ./seals { SealEntry }
-import ./state { Container, State }
+import ../commands { Policy }
+import ../handover { Ending, Handover, Outcome, Step }
+import ../names { ContainerNumber, Crew, HandoverId }
+import ../protocol { Command }
+import ../seals { SealEntry }
+import ../state { Container, State }
 
 // Whether `reply` is the right OK for a command that was carried out, as `after` shows.
 pub spec fn is_true_ok(
