@@ -1,5 +1,5 @@
 // Proves that no reply gives away a seal while its handover is open, so that one side can't copy
-// the other's scan. Nothing calls this code.
+// the other's scan. This is rule 9 in NOTES.md. Nothing calls this code.
 //
 // A proof can't compare two walks of a table on disk, so the reads with pages are covered in parts:
 // - HISTORY and TRACE are made of records, and `records_hide_scans` covers each record.

@@ -1,5 +1,5 @@
-// What each reply promises about the records. These are only for `writes.run_once` to claim. They
-// spell out the protocol's words again, so that a slip in the server's wording can't change both.
+// What a write's reply promises about the saved data. This is rule 8 in NOTES.md. The protocol's
+// words are spelled out again here, so that a slip in the server's wording can't change both.
 import ../commands { Policy }
 import ../handover { Ending, Handover, Outcome, Step }
 import ../names { ContainerNumber, Crew, HandoverId }
@@ -7,7 +7,7 @@ import ../protocol { Command }
 import ../seals { SealEntry }
 import ../state { Container, State }
 
-// Whether `reply` is the right OK for a command that was carried out, as `after` shows.
+// A first reply that isn't a refusal says what was done, and `after` has that on record.
 pub spec fn is_true_ok(
   reply: Str,
   before: State,
@@ -146,5 +146,42 @@ spec fn refusal_after(outcome: Outcome) -> Str {
     :declined => "ERR ended declined"
     :expired => "ERR ended expired"
     :seal_changed => "ERR ended seal_changed"
+  }
+}
+
+// A crew first hears "transferred" only if the container has just passed to it from the sender.
+pub spec fn transferred_is_true(
+  reply: Str,
+  before: State,
+  after: State,
+  crew: Crew,
+  command: Command,
+) -> Bool {
+  if reply == "OK transferred" {
+    command is :step(named, :confirm)
+      and before.handovers.row(named) is some(pending)
+      and before.containers.row(pending.container)?.holder == pending.sender
+      and after.containers.row(pending.container)?.holder == crew
+      and crew != pending.sender
+  }
+}
+
+// Nobody becomes answerable for a container without being told.
+pub spec fn new_holder_is_told(reply: Str, before: State, after: State, command: Command) -> Bool {
+  every number: ContainerNumber {
+    if after.containers.row(number)?.holder != before.containers.row(number)?.holder {
+      if command is :register(_) { reply == "OK" } else { reply == "OK transferred" }
+    }
+  }
+}
+
+// No crew is led to think that the scans agree when they don't.
+pub spec fn agreement_is_true(reply: Str, after: State, command: Command) -> Bool {
+  if reply == "OK awaiting_confirmation" {
+    command is :step(named, :scan(scan))
+      and after.handovers.row(named) is some(pending)
+      and scan.container == pending.container
+      and pending.sender_scan == scan
+      and pending.receiver_scan == scan
   }
 }
