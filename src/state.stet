@@ -5,6 +5,10 @@ import server/store
 import ./handover { Handover }
 import ./names { ContainerNumber, Crew, HandoverId, RequestId, SealNumber }
 import ./protocol { Command }
+import ./rules/custody
+import ./rules/handovers
+import ./rules/repeats
+import ./rules/sealing
 import ./seals { SealEntry }
 
 pub data Container {
@@ -83,76 +87,20 @@ pub const database = saved_state.Database<State>.new()
 pub fn read_clock() -> Moment { Clock.now().round_down(1ms) }
 
 pub State is saved_state.Stored {
-  // This runs after every change, and nothing is saved if a rule is broken.
+  // This runs after every change, and nothing is saved if a rule is broken. Each rule is also
+  // proved of every command and job. Only the tests that break one on purpose skip that proof.
   fn rules(before: State, after: State, edit tx: saved_state.Tx) {
-    custody_is_earned = after.containers.all_changes(before.containers, (number, was, now) => {
-      match (was, now) {
-        (_, none) => false
-        (none, some(_)) => true
-        (some(from), some(to)) =>
-          from.holder == to.holder or was_handed_over(before, after, number, from, to.holder)
-      }
-    })
+    custody.guard_holders(before, after, edit tx)
+    handovers.guard_openings(before, after, edit tx)
+    handovers.guard_endings(before, after, edit tx)
+    handovers.guard_end_times(before, after, edit tx)
+    repeats.guard_receipts(before, after, edit tx)
+    sealing.guard_transfers(before, after, edit tx)
+    sealing.guard_new_entries(before, after, edit tx)
+    sealing.guard_old_entries(before, after, edit tx)
 
-    tx.guard_rule("a container keeps its holder until a handover transfers it", custody_is_earned)
-
-    holder_opens = after.handovers.all_changes(before.handovers, (id, was, now) => {
-      if was is none and now is some(opened) {
-        was_opened_by_holder(after, id, opened)
-      } else {
-        true
-      }
-    })
-
-    tx.guard_rule("only the holder opens a handover", holder_opens)
-
-    endings_are_final = after.handovers.all_old_rows(before.handovers, was => was.ending is none)
-    tx.guard_rule("a handover that has ended is never changed or removed", endings_are_final)
-
-    ends_after_opening = after.handovers.all_changes(before.handovers, (_, _, now) => {
-      if now is some(row) and row.ending is some(ending) {
-        ending.at >= row.opened_at
-      } else {
-        true
-      }
-    })
-
-    tx.guard_rule("a handover doesn't end before it opened", ends_after_opening)
-
-    receipts_are_final = after.receipts.all_old_rows(before.receipts, _ => false)
-    tx.guard_rule("a receipt is never changed or removed", receipts_are_final)
-
-    seal_is_kept = after.containers.all_changes(before.containers, (number, was, now) => {
-      if was is some(from) and now is some(to) and from.holder != to.holder {
-        was_scanned_as_recorded(before, after, number, from)
-      } else {
-        true
-      }
-    })
-
-    tx.guard_rule("a container changes hands only under its seal on record", seal_is_kept)
-
-    holder_reseals = after.containers.all_changes(before.containers, (number, was, now) => {
-      if was is some(from) and now is some(to) and from.seal_count != to.seal_count {
-        was_sealed_by_holder(after, number, from, to)
-      } else {
-        true
-      }
-    })
-
-    tx.guard_rule("only the holder changes the seal on record, between handovers", holder_reseals)
-
-    entries_are_final = after.seals.all_old_rows(before.seals, _ => false)
-    tx.guard_rule("an entry in a log of seals is never changed or removed", entries_are_final)
-
-    // No command or job can break a rule. Only the tests that break one on purpose skip this.
     if not tx.skips_proof {
       proved require if before.is_valid() { after.is_valid() }
-      proved require if before.is_valid() { custody_is_earned }
-      proved require if before.is_valid() { seal_is_kept }
-      proved require if before.is_valid() { holder_reseals }
-      proved require if before.is_valid() { ends_after_opening }
-      proved require holder_opens and endings_are_final and receipts_are_final and entries_are_final
     }
   }
 }
@@ -223,56 +171,3 @@ pub spec fn State.newest_entry(self, number: ContainerNumber) -> SealEntry? {
 }
 
 pub proof fn new_state_is_valid() { claim State {}.is_valid() }
-
-// Whether the container's open handover ended in this change, as a transfer to `receiver`.
-fn was_handed_over(
-  before: State,
-  after: State,
-  number: ContainerNumber,
-  from: Container,
-  receiver: Crew,
-) -> Bool {
-  id = from.open_handover else return false
-  was = before.handovers.get(id) else return false
-  now = after.handovers.get(id) else return false
-  was.ending is none
-    and now.ending?.outcome == :transferred
-    and now.container == number
-    and now.sender == from.holder
-    and now.receiver == receiver
-}
-
-fn was_opened_by_holder(after: State, id: HandoverId, opened: Handover) -> Bool {
-  container = after.containers.get(opened.container) else return false
-  container.holder == opened.sender and container.open_handover == id
-}
-
-// Whether both sides of the container's open handover scanned its seal on record, if it had one.
-fn was_scanned_as_recorded(
-  before: State,
-  after: State,
-  number: ContainerNumber,
-  from: Container,
-) -> Bool {
-  seal = before.seal_on_record(number) else return true
-  id = from.open_handover else return false
-  now = after.handovers.get(id) else return false
-  now.sender_scan?.seal == seal and now.receiver_scan?.seal == seal
-}
-
-// Whether the log gained one entry in the holder's name: its first, as the container changed hands,
-// or a new seal with no handover open.
-fn was_sealed_by_holder(
-  after: State,
-  number: ContainerNumber,
-  from: Container,
-  to: Container,
-) -> Bool {
-  entry = after.seals.get((number, to.seal_count)) else return false
-  is_timely = match entry.reason {
-    :transfer => from.seal_count == 0 and to.holder != from.holder
-    :reseal(_) => to.holder == from.holder and to.open_handover is none
-  }
-
-  to.seal_count == from.seal_count + 1 and entry.crew == from.holder and is_timely
-}

@@ -1,8 +1,45 @@
 // Who holds a container. These are rules 1 and 2 in NOTES.md. What a transfer says about the scans
 // is claimed of the Handover type itself.
+import server/saved_state
 import ../names { ContainerNumber, Crew, HandoverId }
 import ../protocol { Command }
-import ../state { State }
+import ../state { Container, State }
+
+// ## Checked at every change to the store, and proved
+
+pub fn guard_holders(before: State, after: State, edit tx: saved_state.Tx) {
+  holds = after.containers.all_changes(before.containers, (number, was, current) => {
+    match (was, current) {
+      (_, none) => false
+      (none, some(_)) => true
+      (some(from), some(to)) =>
+        from.holder == to.holder or was_handed_over(before, after, number, from, to.holder)
+    }
+  })
+
+  tx.guard_rule("a container keeps its holder until a handover transfers it", holds)
+  if not tx.skips_proof {
+    proved require if before.is_valid() { holds }
+  }
+}
+
+// Whether the container's open handover ended in this change, as a transfer to `receiver`.
+fn was_handed_over(
+  before: State,
+  after: State,
+  number: ContainerNumber,
+  from: Container,
+  receiver: Crew,
+) -> Bool {
+  id = from.open_handover else return false
+  was = before.handovers.get(id) else return false
+  current = after.handovers.get(id) else return false
+  was.ending is none
+    and current.ending?.outcome == :transferred
+    and current.container == number
+    and current.sender == from.holder
+    and current.receiver == receiver
+}
 
 // ## Claimed of every write
 

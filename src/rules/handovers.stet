@@ -1,9 +1,55 @@
 // How a handover opens, changes and ends. These are rules 4, 6 and 16 in NOTES.md, and the rule on
 // deadlines. Rule 3, on seals that differ, is claimed of the Handover type itself.
+import server/saved_state
 import ../handover { Handover, Outcome, Scan, Step }
 import ../names { Crew, HandoverId }
 import ../protocol { Command }
 import ../state { State }
+
+// ## Checked at every change to the store, and proved
+
+pub fn guard_openings(before: State, after: State, edit tx: saved_state.Tx) {
+  holds = after.handovers.all_changes(before.handovers, (id, was, current) => {
+    if was is none and current is some(opened) {
+      was_opened_by_holder(after, id, opened)
+    } else {
+      true
+    }
+  })
+
+  tx.guard_rule("only the holder opens a handover", holds)
+  if not tx.skips_proof {
+    proved require holds
+  }
+}
+
+fn was_opened_by_holder(after: State, id: HandoverId, opened: Handover) -> Bool {
+  container = after.containers.get(opened.container) else return false
+  container.holder == opened.sender and container.open_handover == id
+}
+
+pub fn guard_endings(before: State, after: State, edit tx: saved_state.Tx) {
+  holds = after.handovers.all_old_rows(before.handovers, was => was.ending is none)
+  tx.guard_rule("a handover that has ended is never changed or removed", holds)
+  if not tx.skips_proof {
+    proved require holds
+  }
+}
+
+pub fn guard_end_times(before: State, after: State, edit tx: saved_state.Tx) {
+  holds = after.handovers.all_changes(before.handovers, (_, _, current) => {
+    if current is some(row) and row.ending is some(ending) {
+      ending.at >= row.opened_at
+    } else {
+      true
+    }
+  })
+
+  tx.guard_rule("a handover doesn't end before it opened", holds)
+  if not tx.skips_proof {
+    proved require if before.is_valid() { holds }
+  }
+}
 
 // ## Claimed of every write
 

@@ -1,7 +1,18 @@
 // Nothing happens twice. This is rule 5 in NOTES.md, and the part of rule 8 about a used ID.
+import server/saved_state
 import ../names { Crew, RequestId }
 import ../protocol { Command }
 import ../state { State }
+
+// ## Checked at every change to the store, and proved
+
+pub fn guard_receipts(before: State, after: State, edit tx: saved_state.Tx) {
+  holds = after.receipts.all_old_rows(before.receipts, _ => false)
+  tx.guard_rule("a receipt is never changed or removed", holds)
+  if not tx.skips_proof {
+    proved require holds
+  }
+}
 
 // ## Claimed of every write
 

@@ -1,8 +1,79 @@
 // The seal on record, and the log of seals. These are rules 10, 11 and 12 in NOTES.md.
+import server/saved_state
 import ../names { ContainerNumber, Crew, HandoverId }
 import ../protocol { Command }
 import ../seals { SealEntry }
-import ../state { State }
+import ../state { Container, State }
+
+// ## Checked at every change to the store, and proved
+
+pub fn guard_transfers(before: State, after: State, edit tx: saved_state.Tx) {
+  holds = after.containers.all_changes(before.containers, (number, was, current) => {
+    if was is some(from) and current is some(to) and from.holder != to.holder {
+      was_scanned_as_recorded(before, after, number, from)
+    } else {
+      true
+    }
+  })
+
+  tx.guard_rule("a container changes hands only under its seal on record", holds)
+  if not tx.skips_proof {
+    proved require if before.is_valid() { holds }
+  }
+}
+
+// Whether both sides of the container's open handover scanned its seal on record, if it had one.
+fn was_scanned_as_recorded(
+  before: State,
+  after: State,
+  number: ContainerNumber,
+  from: Container,
+) -> Bool {
+  seal = before.seal_on_record(number) else return true
+  id = from.open_handover else return false
+  current = after.handovers.get(id) else return false
+  current.sender_scan?.seal == seal and current.receiver_scan?.seal == seal
+}
+
+pub fn guard_new_entries(before: State, after: State, edit tx: saved_state.Tx) {
+  holds = after.containers.all_changes(before.containers, (number, was, current) => {
+    if was is some(from) and current is some(to) and from.seal_count != to.seal_count {
+      was_sealed_by_holder(after, number, from, to)
+    } else {
+      true
+    }
+  })
+
+  tx.guard_rule("only the holder changes the seal on record, between handovers", holds)
+  if not tx.skips_proof {
+    proved require if before.is_valid() { holds }
+  }
+}
+
+// Whether the log gained one entry in the holder's name: its first, as the container changed hands,
+// or a new seal with no handover open.
+fn was_sealed_by_holder(
+  after: State,
+  number: ContainerNumber,
+  from: Container,
+  to: Container,
+) -> Bool {
+  entry = after.seals.get((number, to.seal_count)) else return false
+  is_timely = match entry.reason {
+    :transfer => from.seal_count == 0 and to.holder != from.holder
+    :reseal(_) => to.holder == from.holder and to.open_handover is none
+  }
+
+  to.seal_count == from.seal_count + 1 and entry.crew == from.holder and is_timely
+}
+
+pub fn guard_old_entries(before: State, after: State, edit tx: saved_state.Tx) {
+  holds = after.seals.all_old_rows(before.seals, _ => false)
+  tx.guard_rule("an entry in a log of seals is never changed or removed", holds)
+  if not tx.skips_proof {
+    proved require holds
+  }
+}
 
 // ## Claimed of every write
 
