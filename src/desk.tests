@@ -26,7 +26,7 @@ pub fn Desk.send(edit self, crew: Crew, line: Str) -> Text {
   match protocol.parse(line) catch e { panic("{e}") } {
     :sign_in(_) => panic("a desk has no sessions")
     :query(query) => queries.answer(@state, crew, query)
-    :write(id, command) => writes.run_once(edit @state, policy(), crew, id, command, @now)
+    :write(id, command) => writes.run_once(edit @state, policy(), crew, id, command, @now).text
   }
 }
 

@@ -8,9 +8,7 @@ import server/config
 import ./commands { Policy, TimeAllowed }
 import ./names { Crew }
 import ./protocol { max_token_size }
-
-// The upper bound is the most that a rate limit can count.
-pub type WritesPerHour = Int where 1 <= it <= 0x7fff_ffff
+import ./quota { WritesPerHour }
 
 data Flags is cli.Cli {
   listen: net.Address,                       // where scanners connect

@@ -6,17 +6,17 @@ import tasks
 import server/auth_throttle
 import server/config
 import server/listener
-import server/rate
 import server/rules
 import server/saved_state
-import server/slots
 import server/store
+import ./commands { Policy }
 import ./names { Crew, RequestId }
 import ./options { Options }
 import ./protocol { Command, ParseError, Query, max_line_size }
 import ./queries
-import ./writes
+import ./quota
 import ./state { State, database, read_clock }
+import ./writes { Reply }
 
 const sign_in_timeout = 10s
 
@@ -141,50 +141,39 @@ fn write(options: Options, crew: Crew, id: RequestId, command: Command) -> Text 
   // Its reply is from a receipt, or from a change that the store has saved.
   claim if succeeds {
     any writes.reply_to_repeat(_, _, _, _) returned saved { saved == result }
-      or (any writes.run_once(_, _, _, _, _, _) returned reply { reply == result }
-        and any saved_state.Database<State>.change<(Text, Bool)>(_, _, _) returned saved {
-          saved.0 == result
+      or (any writes.run_once(_, _, _, _, _, _) returned reply { reply.text == result }
+        and any saved_state.Database<State>.change<Reply>(_, _, _) returned saved {
+          saved.text == result
         })
   }
 
-  // A repeat needs no change to the store, so it's answered even while nothing can be saved.
-  (look_up_repeat(crew, id, command)
-      else save_within_quota(options, crew, id, command)) catch error.Error(e) {
+  {
+    // A repeat needs no change to the store, so it's answered even while nothing can be saved.
+    look_up_repeat(crew, id, command) else save_within_quota(options, crew, id, command)
+  } catch error.Error(e) {
     fail report_failure(e)
   }
 }
 
 fn save_within_quota(options: Options, crew: Crew, id: RequestId, command: Command) -> Text {
-  // Every write leaves a receipt, so a scanner that's stuck in a loop could fill everyone's disk.
-  // Only a new receipt counts, which isn't known until it's saved. So a crew may have only as many
-  // writes under way as are left in its quota, and the rest wait to see how those end.
-  quota = rate.Rate { name: "writes", n: options.writes_per_hour, per: 1h }
-  answered = slots.run_when_free("quota {crew}", () => writes_left(quota, crew), forever, () => {
-    // The original may still be on its way to the disk, so run_once looks again.
-    (reply, is_new) = database.change(rules.no_caller(), (state, _) => {
-      was_used = state.receipts.has((crew, id))
-      (writes.run_once(edit state, options.policy, crew, id, command, read_clock()), not was_used)
-    })
-
-    if is_new { _ = rate.spend(quota, crew, 1) }  // The slot has kept room for it.
-    reply
-  })
-
-  if answered is some(reply) { return reply }
+  saved =
+    quota.run_within(options.writes_per_hour, crew, () => save(options.policy, crew, id, command))
+  if saved is some(reply) { return reply }
   if tasks.is_canceled() { fail SendAgain.try_again }
 
   // It may be this request's own original that has just used up the quota.
   look_up_repeat(crew, id, command) else fail SendAgain.over_quota
 }
 
-fn look_up_repeat(crew: Crew, id: RequestId, command: Command) -> Text? {
-  store.read_state(database.state(), state => writes.reply_to_repeat(state, crew, id, command))
+// This may still be a repeat, if its original was on its way to the disk. `run_once` catches that.
+fn save(policy: Policy, crew: Crew, id: RequestId, command: Command) -> Reply {
+  database.change(rules.no_caller(), (state, _) => {
+    writes.run_once(edit state, policy, crew, id, command, read_clock())
+  })
 }
 
-// Returns none once the quota is used up.
-fn writes_left(quota: rate.Rate, crew: Crew) -> Int? {
-  left = rate.remaining(quota, crew).n
-  if left > 0 { left } else { none }
+fn look_up_repeat(crew: Crew, id: RequestId, command: Command) -> Text? {
+  store.read_state(database.state(), state => writes.reply_to_repeat(state, crew, id, command))
 }
 
 // A write that fails may still have been saved. The scanner finds out by sending it again.

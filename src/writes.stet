@@ -10,6 +10,9 @@ import ./rules/replies
 import ./rules/sealing
 import ./state { Receipt, State }
 
+// `is_first` is true if the write's ID was new, so that it has just been given a receipt.
+pub data Reply { text: Text, is_first: Bool }
+
 // Returns none if the crew hasn't used this ID.
 pub fn reply_to_repeat(state: State, crew: Crew, id: RequestId, command: Command) -> Text? {
   claim (result is none) == (state.receipts.row((crew, id)) is none)
@@ -30,13 +33,14 @@ pub fn run_once(
   id: RequestId,
   command: Command,
   now: Moment,
-) -> Text {
+) -> Reply {
   spec was_valid = (old state).is_valid()
   spec is_new = (old state).receipts.row((crew, id)) is none
-  spec is_refused = result.starts_with("ERR ")
+  spec is_refused = result.text.starts_with("ERR ")
 
   // Repeats
-  claim repeats.id_is_used_once(result, old state, state, crew, id, command)
+  claim result.is_first == is_new
+  claim repeats.id_is_used_once(result.text, old state, state, crew, id, command)
 
   // Custody
   claim custody.moves_with_every_transfer(old state, state)
@@ -61,29 +65,31 @@ pub fn run_once(
   claim if was_valid { sealing.transfers_have_the_seal_on_record(old state, state) }
   claim sealing.seal_changed_is_true(old state, state)
   claim if was_valid {
-    sealing.new_entries_are_true(result, old state, state, crew, command, now)
+    sealing.new_entries_are_true(result.text, old state, state, crew, command, now)
   }
 
   // Replies
   claim if is_new and not is_refused {
-    replies.is_true_ok(result, old state, state, policy, crew, command, now)
+    replies.is_true_ok(result.text, old state, state, policy, crew, command, now)
   }
 
   claim if is_new and was_valid and is_refused {
-    replies.is_true_refusal(result, old state, policy, crew, command, now)
+    replies.is_true_refusal(result.text, old state, policy, crew, command, now)
   }
 
   claim if is_new and was_valid {
-    replies.transferred_is_true(result, old state, state, crew, command)
+    replies.transferred_is_true(result.text, old state, state, crew, command)
   }
 
   claim if was_valid {
-    replies.new_holder_is_told(result, old state, state, command)
+    replies.new_holder_is_told(result.text, old state, state, command)
   }
 
-  claim if is_new { replies.agreement_is_true(result, state, command) }
+  claim if is_new { replies.agreement_is_true(result.text, state, command) }
 
-  if reply_to_repeat(state, crew, id, command) is some(reply) { return reply }
+  if reply_to_repeat(state, crew, id, command) is some(reply) {
+    return Reply { text: reply, is_first: false }
+  }
 
   // A refusal gets a receipt too, or a late repeat could succeed once things have changed.
   reply = commands.run(edit state, policy, crew, command, now) catch refusal { refusal.reply() }
@@ -104,5 +110,5 @@ pub fn run_once(
   prove if command is :reseal(_, _, _) { is_true }
 
   state.receipts.insert((crew, id), Receipt { command, reply })
-  reply
+  Reply { text: reply, is_first: true }
 }

@@ -138,7 +138,7 @@ fn reply_with(
 
   // allow(lost-edit): only the reply matters
   supposed.handovers.put(number, row)
-  writes.run_once(edit supposed, policy, crew, id, command, now)
+  writes.run_once(edit supposed, policy, crew, id, command, now).text
 }
 
 spec fn differ_only_in_open_scans(one: Handover, other: Handover) -> Bool {
