@@ -104,7 +104,12 @@ pub fn writes_hide_seal(
   // The proof is too long unless it takes one kind of command at a time.
   prove if command is :register(_) { is_hidden }
 
-  // An OPEN needs a long search unless it's split further. It may never read this handover.
+  // An OPEN needs a long search unless it's split further. Only the holder's gets far.
+  prove if command is :open(container, _) and state.containers.row(container)?.holder != crew {
+    is_hidden
+  }
+
+  // It may never read this handover.
   prove if command is :open(container, _)
       and state.containers.row(container)?.open_handover != number {
     is_hidden
