@@ -1,6 +1,8 @@
 # Notes
 
 ## Rules that must always hold
+README.md ends with a table of where each is checked, and comments in src/rules/ use these numbers.
+
 1. Every registered container has exactly one holder, at every moment.
 2. A container stays mine until the receiver I named has confirmed, and we have both scanned that
    container and the same seal.
@@ -33,22 +35,23 @@
 - Seals are compared exactly, so case and leading zeros matter. Only the second scan is compared with
   the seal on record, and only if the two scans agree.
 - A `RESEAL` may bring back an earlier seal, or use another container's.
-- An entry names the container's latest handover, however that ended, even one from before seals were
-  followed. Its time is the server's clock, so only the entries' numbers give their order for certain.
+- An entry names the container's latest handover, however that ended, even one from before seals
+  were followed. Its time is the server's clock, so only the entries' numbers give their order for
+  certain.
 - A `SCAN` that was refused doesn't count for `TRACE`, and an open handover that `TRACE` hides from a
   crew takes no place in its page or its count.
 - `RESEAL`, `SEALS` and `TRACE` don't slow down as the saved data grows.
 - A handover is in time from the millisecond of its opening until just before its deadline, by the
   server's clock. The deadline keeps running while the server is down, and a scan doesn't extend it.
   A new write that finds the handover out of time expires it, even if that write is refused or is
-  another crew's, so it doesn't block an `OPEN` or a `RESEAL`. A repeat doesn't expire it, and nor does
-  a write about something else. A read may show it as open until the expiry is saved. Its end time is
-  then its deadline, and setting the clock back doesn't reopen it.
+  another crew's, so it doesn't block an `OPEN` or a `RESEAL`. A repeat doesn't expire it, and nor
+  does a write about something else. A read may show it as open until the expiry is saved. Its end
+  time is then its deadline, and setting the clock back doesn't reopen it.
 - A repeat may differ from its original in its spaces, and in leading zeros in the handover's number.
 - A write counts toward the crew's quota once, when its reply is saved, even if that's a refusal. A
   repeat or a `try_again` doesn't count. A restart resets the count.
 - A line that's cut off by a dropped connection isn't run. Nor is one that takes over 30 seconds to
   arrive, which closes the connection. An empty line is an unknown command.
 - A reply that's ready doesn't wait for a later write on its connection to be saved.
-- When the server is full, any new connection, even one with no token, can take the place of a scanner
-  that's been silent for 5 seconds, which then has to reconnect.
+- When the server is full, any new connection, even one with no token, can take the place of a
+  scanner that's been silent for 5 seconds, which then has to reconnect.

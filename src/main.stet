@@ -1,7 +1,7 @@
 // custody --listen HOST:PORT [--expire-after 15m] [--writes-per-hour 100000]
 //
 // Keeps track of which crew is answerable for each sealed cargo container. TOKENS lists the
-// scanners' tokens, and DATA names the folder for the records. README.md has the protocol.
+// scanners' tokens, and DATA names the folder for the saved data. README.md has the protocol.
 import system
 import tasks
 import server/jobs
@@ -18,14 +18,15 @@ import ./writes
 import ./state { database, read_clock }
 import ./talk
 
-// The records change only by a scanner's write or by expiry, so no other path escapes their claims.
+// The saved data changes only by a scanner's write or by expiry, so no other path escapes the
+// claims.
 claim never uses saved_state.Database.change except [talk.write, expire_handovers]
 claim never uses writes.run_once except [talk.write]
 claim never uses commands.run except [writes.run_once]
 claim never uses handover.Handover.take_step except [writes.run_once]
 claim never uses handover.Handover.expire except [commands.expire_if_overdue]
 
-// They're read only by the functions that need a sign-in.
+// It's read only by the functions that need a sign-in.
 claim never uses queries.answer except [talk.answer_query]
 claim never uses store.read_state except [talk.answer_query, talk.write]
 
@@ -51,8 +52,7 @@ fn serve(options: Options) {
   if not has_listened { tasks.quit(1) }
 }
 
-// The exit code is 2 for a bad setting, 3 if the data is in use, 4 if it's damaged, and 1 for any
-// other failure.
+// README.md lists the exit codes.
 fn main() {
   system.private_file_modes()  // so that this machine's other users can't read what it saves
   options = read_options()

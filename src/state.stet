@@ -82,8 +82,9 @@ pub fn State.seal_on_record(self, number: ContainerNumber) -> SealNumber? {
 
 pub const database = saved_state.Database<State>.new()
 
-// The time for a change to the records. The store's `tx.now` won't do, since it stands still when
-// the clock is set back by up to a minute, and so hides that the clock is before an opening time.
+// The time for a change to the saved data. The store's `tx.now` won't do, since it stands still
+// when the clock is set back by up to a minute, and so hides that the clock is before an opening
+// time.
 pub fn read_clock() -> Moment { Clock.now().round_down(1ms) }
 
 pub State is saved_state.Stored {

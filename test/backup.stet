@@ -1,15 +1,12 @@
-// Backs up the built server's records and restores them, by the very commands in README.md.
+// Backs up the built server's saved data and restores it, by the very commands in README.md.
 import exec
 import io
 import settings
-import ./harness { with_scanners }
+import ./harness { commands_under, with_scanners }
 
-const readme: Str = embed "../README.md"
-
-// Runs the indented lines under that heading, and returns whether they succeeded.
+// Runs the commands under that heading, and returns whether they succeeded.
 fn run_steps(heading: Str) -> Bool {
-  below = readme.cut_text("\n### {heading}\n").1 else panic("README.md has no such steps")
-  commands = below.cut_text("\n#").0.lines().filter(line => line.starts_with("    ")).join("\n")
+  commands = commands_under(heading)
   exec.run(exec.any_program("sh", ["-c", commands]), exec.Start { error: :inherit }).code() == 0
 }
 
@@ -26,15 +23,15 @@ fn main() {
   if not run_steps("Backing up") { panic("the backup failed") }
   with_scanners(port, (_, ramp) => ramp.expect_reply("OPEN r3 AKE12345BA warehouse", "OK 2"))
 
-  // A backup that's cut short is refused, and the records are left alone.
+  // A backup that's cut short is refused, and the saved data is left alone.
   whole = io.read("backup.tgz")
   io.save("backup.tgz", whole[..whole.size - 1])
   if run_steps("Restoring") { panic("part of a backup was restored") }
   with_scanners(port, (_, ramp) => ramp.expect_reply("HOLDER AKE12345BA", "OK ramp 2"))
   io.save("backup.tgz", whole)
 
-  for are_records_lost in [false, true] {
-    if are_records_lost { io.remove_tree("data") }
+  for is_data_lost in [false, true] {
+    if is_data_lost { io.remove_tree("data") }
     if not run_steps("Restoring") { panic("the restore failed") }
     with_scanners(port, (_, ramp) => {
       ramp.expect_reply("HOLDER AKE12345BA", "OK ramp -")
@@ -42,7 +39,7 @@ fn main() {
       ramp.expect_reply("STATUS 2", "ERR unknown_handover")
 
       // Later ids are forgotten, and later numbers are used again.
-      ramp.expect_reply("RESEAL r3 AKE12345BA S-{are_records_lost} inspected", "OK 2")
+      ramp.expect_reply("RESEAL r3 AKE12345BA S-{is_data_lost} inspected", "OK 2")
       ramp.expect_reply("OPEN r4 AKE12345BA warehouse", "OK 2")
     })
   }

@@ -4,12 +4,20 @@ import net
 import streams
 import time
 
+const readme: Str = embed "../README.md"
+
+// Returns the indented lines under that heading in README.md.
+pub fn commands_under(heading: Str) -> Text {
+  below = readme.cut_text("\n### {heading}\n").1 else panic("README.md has no such heading")
+  below.cut_text("\n#").0.lines().filter(line => line.starts_with("    ")).join("\n")
+}
+
 pub type Scanner { socket: net.Conn, lines: streams.LineReader }
 
 pub fn sign_in(port: net.Port, crew: Str) -> Scanner {
   socket = net.connect("127.0.0.1", port)
   var scanner = Scanner { socket, lines: streams.LineReader.new_fail_fast(1_024) }
-  scanner.expect_reply("AUTH a-long-token-of-{crew}", "OK {crew}")
+  scanner.expect_reply("AUTH example-token-{crew}", "OK {crew}")
   scanner
 }
 
@@ -38,7 +46,7 @@ pub fn Scanner.expect_page_line(edit self, expected: Str) {
 
 pub const tokens = exec.EnvVar {
   name: "TOKENS",
-  value: "warehouse:a-long-token-of-warehouse,ramp:a-long-token-of-ramp",
+  value: "warehouse:example-token-warehouse,ramp:example-token-ramp",
 }
 
 pub fn server_command(port: net.Port, flags: [Text] = []) -> exec.Command {

@@ -1,4 +1,4 @@
-// Starts the built server on records from before seals were followed, from before TRACE, and from
+// Starts the built server on data from before seals were followed, from before TRACE, and from
 // when a handover could end before it opened. The program of each time wrote its journal as it ran
 // the handover in README.md, so never write before-seals/, before-trace/ or fast-clock/ again.
 import io
@@ -10,7 +10,7 @@ const before_seals = embed "before-seals/"
 const before_trace = embed "before-trace/"
 const fast_clock = embed "fast-clock/"
 
-fn on_old_records<E>(
+fn on_old_data<E>(
   port: net.Port,
   old_files: [(Str, [u8])],
   scenario: fn(edit Scanner, edit Scanner) fails E,
@@ -26,7 +26,7 @@ fn main() {
   port = settings.port("PORT") else panic("PORT isn't set")
 
   // The old handover and replies are as they were, and the next transfer may have any seal.
-  on_old_records(port, before_seals, (warehouse, ramp) => {
+  on_old_data(port, before_seals, (warehouse, ramp) => {
     times = "2027-01-06T09:27:55.082Z 2027-01-06T09:27:55.084Z"
     scans = "AKE12345BA/S-0042 AKE12345BA/S-0042"
     ramp.expect_reply("STATUS 1", "OK 1 AKE12345BA warehouse ramp transferred {times} {scans}")
@@ -43,14 +43,14 @@ fn main() {
   })
 
   // The old handover's seal isn't on record, but an entry still names that handover.
-  on_old_records(port, before_seals, (warehouse, ramp) => {
+  on_old_data(port, before_seals, (warehouse, ramp) => {
     ramp.expect_reply("RESEAL r3 AKE12345BA S-0042 inspected", "OK 1")
     warehouse.expect_reply("SEALS AKE12345BA", "OK 1")
     warehouse.expect_page_line("1 S-0042 ramp inspected T 1")
   })
 
   // A record that ends before it opens stays as it is, and its container can be handed over again.
-  on_old_records(port, fast_clock, (_, ramp) => {
+  on_old_data(port, fast_clock, (_, ramp) => {
     ramp.expect_reply("OPEN r3 AKE12345BA warehouse", "OK 2")
     ramp.expect_reply("CANCEL r4 1", "ERR ended transferred")
 
@@ -61,7 +61,7 @@ fn main() {
 
   // The old handover is found by its seal.
   for old_files in [before_seals, before_trace] {
-    on_old_records(port, old_files, (_, ramp) => {
+    on_old_data(port, old_files, (_, ramp) => {
       scans = "AKE12345BA/S-0042 AKE12345BA/S-0042"
       ramp.expect_reply("TRACE S-0042", "OK 1")
       ramp.expect_page_line("1 AKE12345BA warehouse ramp transferred T T {scans}")
