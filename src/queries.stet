@@ -29,22 +29,26 @@ pub fn answer(state: State, crew: Crew, query: Query) -> Text {
     }
   }
 
-  // A page shows nothing but the rows that were found for what was asked.
+  // A page shows nothing but the rows that were found for what was asked. These don't call
+  // `page_of_records` or `page_of_entries`, so that a slip there can't show a hidden scan.
   claim if query is :history(number, before) and state.containers.row(number) is not none {
     any history(_, asked, below) returned found {
-      (asked, below) == (number, before) and result == page_of_records(found)
+      (asked, below) == (number, before)
+        and result == page(found.map(((id, it)) => describe(id, it)))
     }
   }
 
   claim if query is :seals(number, before) and state.containers.row(number) is not none {
     any seal_log(_, asked, below) returned found {
-      (asked, below) == (number, before) and result == page_of_entries(found)
+      (asked, below) == (number, before)
+        and result == page(found.map(((key, it)) => describe_entry(key.1, it)))
     }
   }
 
   claim if query is :trace(seal, before) {
     any handovers_with_seal(_, by, asked, below) returned found {
-      (by, asked, below) == (crew, seal, before) and result == page_of_records(found)
+      (by, asked, below) == (crew, seal, before)
+        and result == page(found.map(((id, it)) => describe(id, it)))
     }
   }
 
